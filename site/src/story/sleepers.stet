@@ -1,7 +1,11 @@
 // The three heads that the crew can work in.
 import ../rules/props { Feeling, Memory, Prop }
+import ../rules/script { Script }
+import ./juno_dreams
 import ./juno_memories
+import ./nell_dreams
 import ./nell_memories
+import ./otto_dreams
 import ./otto_memories
 
 pub table Sleeper | label: Str | about: Str             | difficulty: Str {
@@ -27,6 +31,20 @@ pub fn Sleeper.memory(self, prop: Prop) -> Memory {
 }
 
 pub fn Sleeper.feeling(self, prop: Prop) -> Feeling { @memory(prop).feeling }
+
+pub fn Sleeper.script(self) -> read Script {
+  match self {
+    :nell => nell_dreams.tonight
+    :otto => otto_dreams.tonight
+    :juno => juno_dreams.tonight
+  }
+}
+
+test "every role's line has one place for its prop" (sleeper: Sleeper) {
+  for dream in sleeper.script().dreams {
+    for role in dream.roles { expect role.line.split('*').list().size == 2 }
+  }
+}
 
 test "every sleeper has three memories of each feeling" (sleeper: Sleeper, feeling: Feeling) {
   expect Prop.all.count(prop => sleeper.feeling(prop) == feeling) == 3
