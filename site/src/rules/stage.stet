@@ -1,0 +1,65 @@
+// The stage during one scene change, and the moves that the crew may make on it.
+import ./props { Prop }
+import ./script { marks }
+
+pub const moves_a_change = 3
+
+pub type Refusal = no_time | no_room
+
+// `leftovers` were onstage when the change began, and `props` are there now. Only this file can
+// write them.
+pub type Stage {
+  pub readonly leftovers: List<Prop>,
+  pub readonly props: List<Prop>,
+  pub readonly moved: List<Prop>,
+}
+  claim @props.size <= marks
+  claim @moved.size <= moves_a_change and @moved.all_distinct(prop => prop)
+  // A prop is where the last dream left it, unless one of the moves was spent on it.
+  claim every prop: Prop {
+    @moved.has(prop) == (@props.has(prop) != @leftovers.has(prop))
+  }
+
+pub fn Stage.new(leftovers: [Prop]) -> Stage {
+  require leftovers.size <= marks
+  claim result.props == leftovers and result.moves_left() == moves_a_change
+
+  Stage { leftovers, props: leftovers, moved: [] }
+}
+
+pub fn Stage.moves_left(self) -> Int { moves_a_change - @moved.size }
+
+// Why a prop can't be hauled now, if it can't.
+pub fn Stage.refusal(self, prop: Prop) -> Refusal? {
+  if @moves_left() == 0 and not @moved.has(prop) { return :no_time }
+  if @props.size == marks and not @props.has(prop) { return :no_room }
+  none
+}
+
+// Hauls a prop off if it's on, and on if it's off. Hauling it back returns the move.
+pub fn Stage.haul(edit self, prop: Prop) {
+  spec has_time = old (@moved.size < moves_a_change or @moved.has(prop))
+  spec has_room = old (@props.size < marks or @props.has(prop))
+  claim succeeds == (has_time and has_room)
+  claim if fails { identical(self, old self) } else { @props.has(prop) != old @props.has(prop) }
+  claim every other: Prop {
+    other == prop or @props.has(other) == (old @props).has(other)
+  }
+
+  claim @leftovers == old @leftovers
+
+  if @refusal(prop) is some(reason) { fail reason }
+  toggle(edit @props, prop)
+  toggle(edit @moved, prop)
+}
+
+fn toggle(edit list: List<Prop>, prop: Prop) {
+  claim every other: Prop {
+    list.has(other) == ((old list).has(other) != (other == prop))
+  }
+
+  claim list.size <= old list.size + Int(not old list.has(prop))
+  claim if (old list).all_distinct(item => item) { list.all_distinct(item => item) }
+
+  if list.has(prop) { list.retain(other => other != prop) } else { list.push(prop) }
+}
