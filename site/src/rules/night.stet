@@ -1,0 +1,125 @@
+// One night in one head: a scene change before each of four dreams, and then the morning.
+import ../story/sleepers { Sleeper }
+import ./casting { cast }
+import ./props { Prop }
+import ./roles { Role, convincing_score }
+import ./script { Dream, dreams_a_night }
+import ./stage { Stage, moves_a_change }
+
+pub type Phase = changing | dreaming | awake
+
+// `scenes` holds what was onstage for each dream that has begun. Casts and memories are worked out
+// from that, so they can't disagree with it.
+pub type Night {
+  pub readonly sleeper: Sleeper,
+  pub readonly phase: Phase,
+  pub readonly stage: Stage,
+  pub readonly scenes: List<List<Prop>>,
+}
+  claim match @phase {
+    :changing => @scenes.size < dreams_a_night
+    :dreaming => 1 <= @scenes.size <= dreams_a_night
+    :awake => @scenes.size == dreams_a_night
+  }
+
+pub fn Night.new(sleeper: Sleeper) -> Night {
+  Night { sleeper, phase: :changing, stage: Stage(sleeper.script().leftovers), scenes: [] }
+}
+
+// Scenery can't be moved during a dream, or once the sleeper is awake.
+pub fn Night.haul(edit self, prop: Prop) {
+  claim if fails or old @phase != :changing { identical(self, old self) }
+  claim every other: Prop {
+    other == prop or @stage.props.has(other) == (old @stage.props).has(other)
+  }
+
+  claim @scenes == old @scenes and @stage.leftovers == old @stage.leftovers
+
+  if @phase == :changing { @stage.haul(prop) }
+}
+
+pub fn Night.raise_curtain(edit self) {
+  claim identical(@stage, old @stage)
+  claim @scenes == if old @phase == :changing { old @scenes + [@stage.props] } else { old @scenes }
+
+  if @phase != :changing { return }
+  @scenes.push(@stage.props)
+  @phase = :dreaming
+}
+
+// Ends the dream, and leaves everything where it stood.
+pub fn Night.lower_curtain(edit self) {
+  claim @stage.props == old @stage.props and @scenes == old @scenes
+  claim if old @phase != :dreaming { identical(self, old self) }
+  claim if old @phase == :dreaming { @stage.moves_left() == moves_a_change }
+
+  if @phase != :dreaming { return }
+  @stage = Stage(@stage.props)
+  @phase = if @scenes.size == dreams_a_night { :awake } else { :changing }
+}
+
+// The position of the dream that's being set or played, or of the last one after waking.
+pub fn Night.dream_index(self) -> Int {
+  if @phase == :changing { @scenes.size } else { @scenes.size - 1 }
+}
+
+pub fn Night.dream(self, index: Int) -> read Dream { @sleeper.script().dreams[index] }
+
+// What was onstage for a dream. For one that's still to come, it's what is there now.
+pub fn Night.onstage_for(self, index: Int) -> [Prop] {
+  if index < @scenes.size { @scenes[index] } else { @stage.props }
+}
+
+pub fn Night.players(self, index: Int) -> List<Prop> {
+  cast(@dream(index).roles, @onstage_for(index), @sleeper)
+}
+
+// Whatever stays onstage is given a part in the next dream.
+pub proof fn nothing_stands_idle(night: Night) {
+  require night.phase == :changing
+  claim every prop in night.stage.props { night.players(night.dream_index()).has(prop) }
+}
+
+// A prop stirs its memory by being cast in a role, and playing it convincingly.
+pub spec fn stirs(prop: Prop, roles: [Role], onstage: [Prop], sleeper: Sleeper) -> Bool {
+  any at, player in cast(roles, onstage, sleeper) {
+    player == prop and roles[at].score(prop, sleeper) >= convincing_score
+  }
+}
+
+pub spec fn Night.has_stirred(self, prop: Prop) -> Bool {
+  any index, scene in @scenes { stirs(prop, @dream(index).roles, scene, @sleeper) }
+}
+
+pub fn stirred_by(roles: [Role], onstage: [Prop], sleeper: Sleeper) -> List<Prop> {
+  claim every prop: Prop { result.has(prop) == stirs(prop, roles, onstage, sleeper) }
+
+  var stirred = List<Prop>()
+  for at, player in cast(roles, onstage, sleeper) {
+    if roles[at].audition(player, sleeper).is_convincing() { stirred.push(player) }
+  }
+
+  stirred
+}
+
+// The props whose memories have been stirred so far, in the order in which they first were.
+pub fn Night.stirred(self) -> List<Prop> {
+  claim every prop: Prop { result.has(prop) == @has_stirred(prop) }
+  claim result.all_distinct(prop => prop)
+
+  var stirred = List<Prop>()
+  for index, scene in @scenes {
+    add_new(edit stirred, stirred_by(@dream(index).roles, scene, @sleeper))
+  }
+
+  stirred
+}
+
+fn add_new(edit list: List<Prop>, more: [Prop]) {
+  claim every prop: Prop { list.has(prop) == ((old list).has(prop) or more.has(prop)) }
+  claim if (old list).all_distinct(prop => prop) { list.all_distinct(prop => prop) }
+
+  for prop in more {
+    if not list.has(prop) { list.push(prop) }
+  }
+}
