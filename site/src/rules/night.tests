@@ -1,14 +1,4 @@
-// Plays a dream after each list of hauls.
-pub fn play(sleeper: Sleeper, changes: List<List<Prop>>) -> Night {
-  var night = Night(sleeper)
-  for hauls in changes {
-    for prop in hauls { night.haul(prop) }
-    night.raise_curtain()
-    night.lower_curtain()
-  }
-
-  night
-}
+import ./helpers { play }
 
 test "nothing is stirred until the curtain rises" {
   var night = Night(:nell)
