@@ -1,0 +1,49 @@
+.wings { display: grid; grid-template-columns: repeat(4, minmax(0, 1fr)); gap: .5rem }
+.shelf { display: grid; grid-template-columns: repeat(3, minmax(0, 1fr)); grid-template-rows: auto 1fr; gap: .25rem 2px }
+h3 { grid-column: 1 / -1; color: var(--feeling); border-bottom: 2px solid var(--feeling) }
+
+.tile {
+  --icon-size: 3.4rem;
+  position: relative;
+  display: flex;
+  flex-direction: column;
+  align-items: center;
+  justify-content: start;
+  gap: 0;
+  padding: .3rem 0;
+  border: 1px solid transparent;
+  border-radius: .5rem;
+  line-height: 1.25;
+  text-align: center;
+  cursor: pointer;
+}
+
+.tile:hover { background: var(--accent) }
+.tile.onstage { border-color: var(--feeling); background: var(--muted) }
+.tile :global(svg) { transform-origin: bottom; transition: rotate .2s, opacity .2s }
+.tile:hover :global(svg) { rotate: -5deg }
+.small-prop :global(svg) { scale: .68 }
+.medium-prop :global(svg) { scale: .85 }
+.stuck :global(svg) { opacity: .35 }
+b { font-size: .78rem }
+small { color: var(--muted-foreground); font-size: .68rem; letter-spacing: -.02em }
+
+em {
+  position: absolute;
+  top: -.15rem;
+  padding: 0 .3rem;
+  border-radius: .25rem;
+  background: var(--muted-foreground);
+  color: var(--ink);
+  font-size: .64rem;
+  font-style: normal;
+  font-weight: 700;
+  white-space: nowrap;
+}
+
+.onstage em { background: var(--feeling) }
+
+@media (max-width: 46rem) {
+  .wings { grid-template-columns: repeat(2, minmax(0, 1fr)) }
+  b { font-size: .66rem }
+}
