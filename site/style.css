@@ -4,6 +4,7 @@
 
 /* It's always night in here, so the page has one set of colors. */
 :root {
+  color-scheme: dark;
   --background: #16112b;
   --foreground: #f4ecdc;
   --card: #221a3e;

@@ -22,3 +22,24 @@ test "a fifth prop is refused, and costs nothing" {
   expect tab.is_visible("The stage holds four props. Haul one off first.")
   expect tab.texts(css(".moves")) == ["1 move left"]
 }
+
+fn is_drawn_at(tab: BrowserTab, prop: Str, x: Int) -> Bool {
+  style = tab.attribute(css(".actor.onstage[data-prop={prop}]"), "style") else ""
+  style.contains(" {x}px")
+}
+
+test "the cards and the stage follow the cast as props come and go" {
+  tab = visit_nell()
+  expect tab.texts(css(".billing")) == ["Wardrobe 10/10", "Teapot 2/10", "Nobody", "Nobody"]
+  expect tab.texts(css(".met")) == ["huge", "boxy", "dread"]
+  expect is_drawn_at(tab, "wardrobe", 156) and is_drawn_at(tab, "teapot", 372)
+
+  tab.click(css(".actor[data-prop=wardrobe]"))
+  tab.click("Haul the trumpet on")
+  expect tab.texts(css(".billing")) == ["Teapot 0/10", "Trumpet 8/10", "Nobody", "Nobody"]
+  expect tab.texts(css(".met")) == ["long", "daring"]
+  expect tab.texts(css(".forecast"))[..3]
+    == ["Too weak to stir anything.", "Stirs daring: The stolen solo", "No prop is left for it."]
+  expect tab.count(css(".actor.onstage")) == 2
+  expect is_drawn_at(tab, "teapot", 156) and is_drawn_at(tab, "trumpet", 372)
+}

@@ -1,0 +1,50 @@
+// A card for each role, under its mark: what it wants, who has it, and what that will stir.
+import ../rules/night { Night }
+import ../rules/props { Prop }
+import ../rules/roles { Role, perfect_score }
+import ../story/sleepers { Sleeper }
+
+pub view CastList(night: Night, index: Int) {
+  live players = night.players(index)
+
+  <ol class="bare cast" aria-label="Roles, in the order that they choose">
+    for at, role in night.dream(index).roles key role.title {
+      <li class="role" data-feeling={role.part.feeling.name}>
+        <h3>"{at + 1}. {role.title}"</h3>
+        <p class="part">{role.part.label}</p>
+        <Wants role={role} player={@players.get(at)} sleeper={night.sleeper}/>
+        <p class="billing">{billing(role, @players.get(at), night.sleeper)}</p>
+        <Forecast role={role} player={@players.get(at)} sleeper={night.sleeper}/>
+      </li>
+    }
+  </ol>
+}
+
+fn billing(role: Role, player: Prop?, sleeper: Sleeper) -> Text {
+  prop = player else return "Nobody"
+  "{prop.label} {role.score(prop, sleeper)}/{perfect_score}"
+}
+
+// The three things that a role asks for, with a tick on each that its player has.
+view Wants(role: Role, player: Prop?, sleeper: Sleeper) {
+  live feeling = player.map(prop => sleeper.feeling(prop))
+
+  <ul class="bare wants" aria-label="Wants">
+    <li class.met={player?.scale == role.scale}>{role.scale.name}</li>
+    <li class.met={player?.shape == role.shape}>{role.shape.name}</li>
+    <li class.met={@feeling == role.part.feeling}>{role.part.feeling.name}</li>
+  </ul>
+}
+
+view Forecast(role: Role, player: Prop?, sleeper: Sleeper) {
+  if player is some(prop) and role.audition(prop, sleeper).is_convincing() {
+    memory = sleeper.memory(prop)
+    <p class="forecast stirs" data-feeling={memory.feeling.name}>
+      "Stirs {memory.feeling.name}: {memory.title}"
+    </p>
+  } else {
+    <p class="forecast">
+      if player is none { "No prop is left for it." } else { "Too weak to stir anything." }
+    </p>
+  }
+}

@@ -1,0 +1,15 @@
+.scene { display: block; width: 100%; border-radius: .75rem; background: #1d1638; box-shadow: 0 0 0 2px #8a6a35, 0 1rem 3rem #0008 }
+
+.actor { visibility: hidden; transition: translate .9s ease-in-out, visibility .9s }
+.actor.onstage { visibility: visible }
+.changing .actor { cursor: pointer }
+.changing .actor:hover { filter: brightness(1.15) }
+
+.chalk { fill: var(--feeling); fill-opacity: .08; stroke: var(--feeling); stroke-width: 2; stroke-dasharray: 7 7; vector-effect: non-scaling-stroke }
+.beam { fill: #fff6d8; opacity: .1 }
+.pool { fill: #fff6d8; opacity: .1 }
+.dreaming .pool { opacity: .3 }
+.dreaming .chalk, .changing .beam { display: none }
+
+.house-curtain { translate: 0 -420px; animation: curtain-up 1.3s .2s ease-in-out backwards }
+@keyframes curtain-up { from { translate: 0 0 } }

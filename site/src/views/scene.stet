@@ -1,0 +1,75 @@
+// The stage. Each prop stands on the mark of the role that it has, so they shuffle whenever a haul
+// changes the cast.
+import ../art/prop_art { PropArt }
+import ../art/theater_art { Boards, HouseCurtain, Proscenium, outline }
+import ../game
+import ../rules/night { Night }
+import ../rules/props { Prop, Scale }
+import ../rules/roles { Role }
+
+const floor_y = 382
+
+fn mark_x(position: Int) -> Int { 156 + 216 * position }
+
+// Half of the props wait on each side, out of sight.
+fn wing_x(prop: Prop) -> Int {
+  if Int(prop) % 2 == 0 { -220 } else { 1180 }
+}
+
+table magnification(scale: Scale) -> F64 {
+  :small  => 0.95
+  :medium => 1.45
+  :huge   => 2.05
+}
+
+pub view Scene(night: Night) {
+  live dream = night.dream(night.dream_index())
+  live players = night.players(night.dream_index())
+
+  <svg
+    class="scene {night.phase.name}"
+    viewBox="0 0 960 420"
+    role="img"
+    aria-label={describe(@dream.roles, @players)}
+  >
+    <Boards/>
+    for at, role in @dream.roles key at { <Mark role={role} position={at}/> }
+    for prop in Prop.all {
+      <Actor night={night} prop={prop} position={@players.find(prop)}/>
+    }
+    if night.phase == :dreaming { <g class="house-curtain"><HouseCurtain/></g> }
+    <Proscenium/>
+  </svg>
+}
+
+fn describe(roles: [Role], players: [Prop]) -> Text {
+  if players.is_empty() { return "An empty stage" }
+  parts = List.filled_by(players.size, at => "the {players[at].name} as {roles[at].title}")
+  "The stage, with {parts.join(", ")}"
+}
+
+view Mark(role: Role, position: Int) {
+  <g transform="translate({mark_x(position)} {floor_y})" data-feeling={role.part.feeling.name}>
+    <path class="beam" d="M-14-382h28L100 0H-100z"/>
+    <ellipse class="pool" rx="100" ry="15"/>
+    <path class="chalk" d={outline(role.shape)} transform="scale({magnification(role.scale)})"/>
+  </g>
+}
+
+// Props that are in the wings are drawn too, so that they can slide on and off.
+view Actor(night: Night, prop: Prop, position: Size?) {
+  live x = if position is some(at) { mark_x(at) } else { wing_x(prop) }
+
+  <g
+    class="actor"
+    class.onstage={position is not none}
+    data-prop={prop.name}
+    style.translate="{@x}px {floor_y}px"
+    on.click={if position is not none { game.haul(prop) }}
+  >
+    <g transform="scale({magnification(prop.scale)})">
+      <ellipse rx="42" ry="4" fill="#241a38" opacity=".4"/>
+      <PropArt prop={prop}/>
+    </g>
+  </g>
+}
