@@ -43,6 +43,14 @@ button.primary { background: var(--gold); color: var(--ink); font-weight: 700 }
 .inked { stroke: var(--ink); stroke-width: 1.8; stroke-linecap: round; stroke-linejoin: round }
 .prop-icon { display: block; flex: none; width: var(--icon-size, 2.5rem); height: var(--icon-size, 2.5rem) }
 
+/* Any drawing can use these motions. */
+.drift { animation: drift 7s ease-in-out infinite alternate }
+.bob { animation: bob 3s ease-in-out infinite alternate }
+.spin { animation: spin 30s linear infinite }
+@keyframes drift { from { translate: -18px 0 } to { translate: 18px 0 } }
+@keyframes bob { to { translate: 0 -10px } }
+@keyframes spin { to { rotate: 1turn } }
+
 @media (prefers-reduced-motion: reduce) {
   * { animation: none !important; transition: none !important }
 }

@@ -13,3 +13,10 @@
 
 .house-curtain { translate: 0 -420px; animation: curtain-up 1.3s .2s ease-in-out backwards }
 @keyframes curtain-up { from { translate: 0 0 } }
+
+/* Between dreams the next backdrop is flown in, and hangs still under the work lights. */
+.backdrop { animation: fly-in .9s ease-out }
+@keyframes fly-in { from { translate: 0 -340px } }
+.changing .backdrop :global(*) { animation-play-state: paused }
+.gloom { fill: #141034; opacity: .62 }
+.dreaming .gloom { display: none }

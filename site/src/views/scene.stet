@@ -1,5 +1,6 @@
 // The stage. Each prop stands on the mark of the role that it has, so they shuffle whenever a haul
 // changes the cast.
+import ../art/backdrop_art { BackdropArt }
 import ../art/prop_art { PropArt }
 import ../art/theater_art { Boards, HouseCurtain, Proscenium, outline }
 import ../game
@@ -32,7 +33,9 @@ pub view Scene(night: Night) {
     role="img"
     aria-label={describe(@dream.roles, @players)}
   >
+    <g class="backdrop" key={@dream.backdrop}><BackdropArt backdrop={@dream.backdrop}/></g>
     <Boards/>
+    <rect class="gloom" width="960" height="420"/>
     for at, role in @dream.roles key at { <Mark role={role} position={at}/> }
     for prop in Prop.all {
       <Actor night={night} prop={prop} position={@players.find(prop)}/>
