@@ -49,6 +49,7 @@ button.primary { background: var(--gold); color: var(--ink); font-weight: 700 }
 .spin { animation: spin 30s linear infinite }
 @keyframes drift { from { translate: -18px 0 } to { translate: 18px 0 } }
 @keyframes bob { to { translate: 0 -10px } }
+@keyframes appear { from { opacity: 0; translate: 0 10px } }
 @keyframes spin { to { rotate: 1turn } }
 
 @media (prefers-reduced-motion: reduce) {

@@ -1,10 +1,15 @@
 import widgets/toasts
 import ./game
+import ./views/morning_scene { MorningScene }
 import ./views/theater { Theater }
 
 view Page() {
   <main>
-    <Theater night={game.tonight}/>
+    if game.tonight.phase == :awake {
+      <MorningScene night={game.tonight}/>
+    } else {
+      <Theater night={game.tonight}/>
+    }
     <toasts.ToastList/>
   </main>
 }

@@ -1,4 +1,4 @@
-import test_tabs { BrowserTab, css, open_tab }
+import test_tabs { BrowserTab, css, open_tab, wait }
 
 with test_tabs
 
@@ -42,4 +42,67 @@ test "the cards and the stage follow the cast as props come and go" {
     == ["Too weak to stir anything.", "Stirs daring: The stolen solo", "No prop is left for it."]
   expect tab.count(css(".actor.onstage")) == 2
   expect is_drawn_at(tab, "teapot", 156) and is_drawn_at(tab, "trumpet", 372)
+}
+
+fn pull_curtain(tab: BrowserTab) {
+  tab.click(css("#curtain"))
+  wait(1s)
+}
+
+// Plays a dream after each list of hauls.
+fn play(tab: BrowserTab, changes: List<List<Text>>) {
+  for hauls in changes {
+    for label in hauls { tab.click("Haul the {label}") }
+    pull_curtain(tab)
+    pull_curtain(tab)
+  }
+}
+
+test "a dream tells what each prop did, and the memory or the flop that came of it" {
+  tab = visit_nell()
+  for label in ["wardrobe off", "trumpet on"] { tab.click("Haul the {label}") }
+  tab.click("Raise the curtain")
+  wait(4s)
+  expect tab.texts(css(".line")) == [
+    "The teapot clears its throat, and asks who Nell is again.",
+    "The trumpet waits by the window with its engine running.",
+  ]
+  expect tab.texts(css(".flop"))[0] == "It keeps stopping to offer everyone tea."
+  expect tab.texts(css(".memory b")) == ["The stolen solo"]
+}
+
+test "props can't be moved in a dream, and are still there after it, with three new moves" {
+  tab = visit_nell()
+  tab.click("Haul the moon on")
+  pull_curtain(tab)
+  tab.click(css(".actor[data-prop=moon]"))
+  tab.click("Change the scene")
+  expect tab.is_visible("Dream 2 of 4") and tab.is_visible("High Tide on Main Street")
+  expect tab.texts(css(".tile.onstage b")) == ["Teapot", "Moon", "Wardrobe"]
+  expect tab.texts(css(".moves")) == ["3 moves left"]
+}
+
+test "a double click on the curtain skips nothing" {
+  tab = visit_nell()
+  tab.double_click("Raise the curtain")
+  wait(1s)
+  tab.double_click("Change the scene")
+  expect tab.is_visible("Dream 2 of 4") and tab.is_visible("Raise the curtain")
+}
+
+test "a well-run night ends in the breakthrough, and can be played again" {
+  tab = visit_nell()
+  play(tab, [["wardrobe off"], [], ["trumpet on"], ["rowboat on"]])
+  expect tab.texts(css(".morning h2")) == ["Her name on the drawing"]
+  expect tab.texts(css(".echoes b")) == ["Gran's kitchen", "The stolen solo", "Her first bridge"]
+  tab.click("Play this night again")
+  expect tab.is_visible("Dream 1 of 4")
+  expect tab.texts(css(".tile.onstage b")) == ["Teapot", "Wardrobe"]
+}
+
+test "a night that stirs nothing ends in a morning that cites nothing" {
+  tab = visit_nell()
+  play(tab, [["wardrobe off"], ["teapot off"], [], []])
+  expect tab.texts(css(".morning h2")) == ["Five past nine"]
+  expect tab.count(css(".echoes b")) == 0
 }

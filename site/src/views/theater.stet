@@ -2,6 +2,8 @@
 import ../rules/night { Night }
 import ../rules/script { dreams_a_night }
 import ./cast_list { CastList }
+import ./cues { Cues }
+import ./dream_story { DreamStory }
 import ./scene { Scene }
 import ./wings { Wings }
 
@@ -17,9 +19,13 @@ pub view Theater(night: Night) {
         <p class="setting">{@dream.setting}</p>
       </header>
       <Scene night={night}/>
-      <CastList night={night} index={@index}/>
-      <Wings night={night}/>
+      if night.phase == :changing {
+        <CastList night={night} index={@index}/>
+        <Wings night={night}/>
+      } else {
+        <DreamStory night={night}/>
+      }
     </section>
-    <p class="moves">"{night.stage.moves_left().with_noun("move", "moves")} left"</p>
+    <Cues night={night}/>
   </div>
 }

@@ -1,0 +1,9 @@
+.cues { display: flex; flex-wrap: wrap; align-items: center; align-self: start; gap: .6rem; padding: .75rem; border-radius: .75rem; background: var(--card) }
+.moves { flex: 1; font: 700 1.25rem/1.1 var(--font-heading) }
+.primary { flex-basis: 100%; min-height: 2.9rem; font-size: 1.05rem }
+
+@media (max-width: 72rem) {
+  .cues { position: sticky; bottom: .4rem; flex-wrap: nowrap; align-self: stretch; padding: .5rem; background: var(--accent); box-shadow: 0 0 1.5rem #000 }
+  .moves { font-size: 1rem }
+  .primary { flex-basis: auto; font-size: .95rem }
+}

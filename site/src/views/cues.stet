@@ -1,0 +1,26 @@
+// The moves that are left, and the button that works the curtain.
+import ../game
+import ../rules/night { Night }
+import ../rules/script { dreams_a_night }
+
+pub view Cues(night: Night) {
+  <div class="cues">
+    <p class="moves" role="status">
+      if night.phase == :changing {
+        "{night.stage.moves_left().with_noun("move", "moves")} left"
+      } else {
+        "Quiet, please"
+      }
+    </p>
+    <button class="primary" id="curtain" on.click={game.pull_curtain()}>{next_cue(night)}</button>
+  </div>
+}
+
+fn next_cue(night: Night) -> Text {
+  if night.phase == :changing { return "Raise the curtain" }
+  if night.scenes.size < dreams_a_night {
+    "Change the scene"
+  } else {
+    "Let {night.sleeper.label} wake"
+  }
+}

@@ -1,0 +1,12 @@
+.morning { display: grid; grid-template-columns: 1.1fr 1fr; align-items: center; gap: 1.5rem 2.5rem; max-width: 76rem; margin: .5rem auto; animation: appear 1s }
+.telling { display: grid; gap: .8rem }
+h2 { margin-top: -.6rem; outline: none; color: var(--gold); font-size: clamp(1.8rem, 4vw, 2.6rem); line-height: 1.1 }
+
+.echoes { display: grid; gap: .4rem }
+.echoes li { display: flex; align-items: center; gap: .7rem; line-height: 1.3 }
+.echoes b { display: block; color: var(--feeling); font-size: .8rem }
+.decision { font: 1.25rem/1.4 var(--font-heading) }
+
+@media (max-width: 56rem) {
+  .morning { grid-template-columns: minmax(0, 1fr) }
+}
