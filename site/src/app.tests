@@ -14,6 +14,7 @@ test "hauling takes moves, a fourth is refused, and hauling back returns one" {
   expect tab.texts(css(".tile em")) == ["onstage", "hauled on", "hauled on", "hauled off"]
   tab.click("Haul the moon off")
   expect tab.texts(css(".moves")) == ["1 move left"]
+  expect tab.count(css(".hand.spent")) == 2
 }
 
 test "a fifth prop is refused, and costs nothing" {
@@ -69,6 +70,8 @@ test "a dream tells what each prop did, and the memory or the flop that came of 
   ]
   expect tab.texts(css(".flop"))[0] == "It keeps stopping to offer everyone tea."
   expect tab.texts(css(".memory b")) == ["The stolen solo"]
+  expect tab.count(css("[data-prop=teapot] .judge, [data-prop=trumpet] .escape")) == 2
+  expect tab.attribute(css(".stirring"), "data-feeling") == "daring"
 }
 
 test "props can't be moved in a dream, and are still there after it, with three new moves" {

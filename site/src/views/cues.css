@@ -1,4 +1,7 @@
 .cues { display: flex; flex-wrap: wrap; align-items: center; align-self: start; gap: .6rem; padding: .75rem; border-radius: .75rem; background: var(--card) }
+svg { flex: none; width: clamp(4.5rem, 10vw, 6.5rem) }
+.hand { transition: opacity .4s }
+.spent { opacity: .15 }
 .moves { flex: 1; font: 700 1.25rem/1.1 var(--font-heading) }
 .primary { flex-basis: 100%; min-height: 2.9rem; font-size: 1.05rem }
 

@@ -1,10 +1,23 @@
 // The moves that are left, and the button that works the curtain.
+import ../art/people_art { Stagehand }
 import ../game
 import ../rules/night { Night }
 import ../rules/script { dreams_a_night }
+import ../rules/stage { moves_a_change }
 
 pub view Cues(night: Night) {
   <div class="cues">
+    <svg viewBox="0 0 140 62" aria-hidden="true">
+      for hand in 0..moves_a_change {
+        <g
+          class="hand"
+          class.spent={hand >= night.stage.moves_left()}
+          transform="translate({28 + hand * 46} 61)"
+        >
+          <Stagehand/>
+        </g>
+      }
+    </svg>
     <p class="moves" role="status">
       if night.phase == :changing {
         "{night.stage.moves_left().with_noun("move", "moves")} left"

@@ -20,3 +20,9 @@
 .changing .backdrop :global(*) { animation-play-state: paused }
 .gloom { fill: #141034; opacity: .62 }
 .dreaming .gloom { display: none }
+
+.stirring circle { fill: var(--feeling); fill-opacity: .2; stroke: var(--feeling); animation: ripple 3s linear infinite }
+@keyframes ripple { from { scale: .4 } 60% { opacity: 1 } to { scale: 1.15; opacity: 0 } }
+
+.dreamer { translate: 600px 90px; animation: sleepwalk 22s -6s linear infinite }
+@keyframes sleepwalk { from { translate: -50px 120px } 50% { translate: 500px 84px } to { translate: 1060px 110px } }

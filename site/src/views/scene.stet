@@ -1,12 +1,15 @@
 // The stage. Each prop stands on the mark of the role that it has, so they shuffle whenever a haul
 // changes the cast.
 import ../art/backdrop_art { BackdropArt }
+import ../art/costume_art { Costumed }
+import ../art/people_art { Dreamer, Stagehand }
 import ../art/prop_art { PropArt }
 import ../art/theater_art { Boards, HouseCurtain, Proscenium, outline }
 import ../game
 import ../rules/night { Night }
 import ../rules/props { Prop, Scale }
 import ../rules/roles { Role }
+import ../story/sleepers { Sleeper }
 
 const floor_y = 382
 
@@ -40,7 +43,11 @@ pub view Scene(night: Night) {
     for prop in Prop.all {
       <Actor night={night} prop={prop} position={@players.find(prop)}/>
     }
-    if night.phase == :dreaming { <g class="house-curtain"><HouseCurtain/></g> }
+    if night.phase == :dreaming {
+      <g class="dreamer">
+        <g class="bob"><Dreamer sleeper={night.sleeper}/></g>
+      </g> <g class="house-curtain"><HouseCurtain/></g>
+    }
     <Proscenium/>
   </svg>
 }
@@ -72,7 +79,29 @@ view Actor(night: Night, prop: Prop, position: Size?) {
   >
     <g transform="scale({magnification(prop.scale)})">
       <ellipse rx="42" ry="4" fill="#241a38" opacity=".4"/>
-      <PropArt prop={prop}/>
+      if night.phase == :dreaming and position is some(at) {
+        <Performance
+          role={night.dream(night.dream_index()).roles[at]}
+          prop={prop}
+          sleeper={night.sleeper}
+        />
+      } else {
+        <PropArt prop={prop}/>
+      }
     </g>
+    if night.phase == :changing and night.stage.moved.has(prop) {
+      half_width = magnification(prop.scale) * if prop.shape == :tall { 22.0 } else { 47.0 }
+      <g transform="translate({-half_width - 22.0} 6)"><Stagehand is_pushing={true}/></g>
+    }
   </g>
+}
+
+// A convincing prop gives off ripples, in the color of the memory that it stirs.
+view Performance(role: Role, prop: Prop, sleeper: Sleeper) {
+  if role.audition(prop, sleeper).is_convincing() {
+    <g class="stirring" transform="translate(0 -48)" data-feeling={sleeper.feeling(prop).name}>
+      for ripple in 0..3 { <circle r="72" style.animation-delay="{-ripple}s"/> }
+    </g>
+  }
+  <Costumed prop={prop} part={role.part}/>
 }
