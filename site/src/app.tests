@@ -109,3 +109,22 @@ test "a night that stirs nothing ends in a morning that cites nothing" {
   expect tab.texts(css(".morning h2")) == ["Five past nine"]
   expect tab.count(css(".echoes b")) == 0
 }
+
+test "inspecting a match shows every prop's points, and why it did or didn't get the part" {
+  tab = visit_nell()
+  for label in ["radio on", "candle on"] { tab.click("Haul the {label}") }
+  tab.click("Inspect The Fire Escape: Candle 2/10")
+  expect tab.texts(css(".candidate"))[..5] == ["Candle", "Radio", "Teapot", "Wardrobe", "Bicycle"]
+  expect tab.texts(css(".total")).join(" ") == "2 2 2 2 10 8 5 5 4 4 4 2"
+  expect tab.texts(css(".verdict"))[..5] == [
+    "Gets the part", "Tied, but later in the alphabet", "Tied, but later in the alphabet",
+    "Already cast as The Boss", "In the wings",
+  ]
+  tab.click("Close")
+
+  pull_curtain(tab)
+  tab.click("Inspect The Boss: Wardrobe 10/10")
+  expect tab.texts(css(".points"))[..9].join(", ")
+    == "huge +4, boxy +3, dread +3, small +0, tall +0, dread +3, small +0, boxy +3, longing +0"
+  expect tab.texts(css(".verdict"))[..2] == ["Gets the part", "Outscored"]
+}

@@ -1,8 +1,9 @@
 // A card for each role, under its mark: what it wants, who has it, and what that will stir.
 import ../rules/night { Night }
 import ../rules/props { Prop }
-import ../rules/roles { Role, perfect_score }
+import ../rules/roles { Role }
 import ../story/sleepers { Sleeper }
+import ./match_sheet { MatchButton }
 
 pub view CastList(night: Night, index: Int) {
   live players = night.players(index)
@@ -13,16 +14,11 @@ pub view CastList(night: Night, index: Int) {
         <h3>"{at + 1}. {role.title}"</h3>
         <p class="part">{role.part.label}</p>
         <Wants role={role} player={@players.get(at)} sleeper={night.sleeper}/>
-        <p class="billing">{billing(role, @players.get(at), night.sleeper)}</p>
+        <MatchButton night={night} dream_index={index} position={at}/>
         <Forecast role={role} player={@players.get(at)} sleeper={night.sleeper}/>
       </li>
     }
   </ol>
-}
-
-fn billing(role: Role, player: Prop?, sleeper: Sleeper) -> Text {
-  prop = player else return "Nobody"
-  "{prop.label} {role.score(prop, sleeper)}/{perfect_score}"
 }
 
 // The three things that a role asks for, with a tick on each that its player has.

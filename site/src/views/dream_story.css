@@ -11,6 +11,7 @@
   animation: appear .6s backwards;
 }
 
+footer { margin-top: auto }
 .line, .flop { font: 1.05rem/1.25 var(--font-heading) }
 .flop { color: var(--muted-foreground); font-style: italic }
 

@@ -4,6 +4,7 @@ import ../rules/props { Prop }
 import ../rules/roles { Role }
 import ../story/flops { flop }
 import ../story/sleepers { Sleeper }
+import ./match_sheet { MatchButton }
 
 pub view DreamStory(night: Night) {
   live index = night.dream_index()
@@ -22,6 +23,7 @@ pub view DreamStory(night: Night) {
         } else {
           <p class="flop">"The spotlight waits, but nobody comes on."</p>
         }
+        <footer><MatchButton night={night} dream_index={@index} position={at}/></footer>
       </li>
     }
   </ol>
