@@ -1,4 +1,5 @@
 import widgets/toasts
+import widgets/tooltips
 import ./game
 import ./views/morning_scene { MorningScene }
 import ./views/theater { Theater }
@@ -11,5 +12,6 @@ view Page() {
       <Theater night={game.tonight}/>
     }
     <toasts.ToastList/>
+    <tooltips.Tooltips/>
   </main>
 }

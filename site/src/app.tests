@@ -128,3 +128,27 @@ test "inspecting a match shows every prop's points, and why it did or didn't get
     == "huge +4, boxy +3, dread +3, small +0, tall +0, dread +3, small +0, boxy +3, longing +0"
   expect tab.texts(css(".verdict"))[..2] == ["Gets the part", "Outscored"]
 }
+
+test "the call sheet ticks off a memory once its dream has played, and not before" {
+  tab = visit_nell()
+  tab.click("Haul the trumpet on")
+  expect tab.texts(css(".needs b")) == ["Gran's kitchen", "The stolen solo", "Her first bridge"]
+  expect tab.count(css(".stirred")) == 0 and tab.count(css(".needed")) == 3
+
+  play(tab, [[], ["lighthouse on"]])
+  expect tab.texts(css(".needs .stirred b")) == ["Gran's kitchen", "The stolen solo"]
+  expect tab.texts(css(".dreads b")) == ["Hide-and-seek"]
+  expect tab.texts(css(".others b")) == ["Two hundred and twelve steps"]
+  expect tab.count(css(".needed")) == 1
+}
+
+test "the running order keeps a played dream's cast, and forecasts the rest" {
+  tab = visit_nell()
+  play(tab, [[]])
+  tab.click("Haul the wardrobe off")
+  tab.click("See the dreams ahead")
+  expect tab.texts(css("dialog .role:first-child .billing"))
+    == ["Wardrobe 10/10", "Teapot 10/10", "Teapot 5/10", "Teapot 0/10"]
+  expect tab.texts(css(".dream-title"))[..2]
+    == ["Dream 1: The Meeting That Never Ends (played)", "Dream 2: High Tide on Main Street"]
+}

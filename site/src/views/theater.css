@@ -1,13 +1,14 @@
 /* The stage's column narrows in a short window, to keep the shelves in view. */
 .theater {
   display: grid;
-  grid-template-columns: minmax(0, max(52rem, (100dvh - 26rem) * 960 / 420)) 19rem;
-  grid-template-rows: auto 1fr;
+  grid-template-columns: minmax(0, max(52rem, (100dvh - 25rem) * 960 / 420)) 19rem;
+  grid-template-rows: auto auto 1fr;
   justify-content: center;
   gap: .75rem 1.25rem;
 }
 
-.show { display: grid; grid-template-columns: minmax(0, 1fr); grid-area: 1 / 1 / 3; align-content: start; gap: .6rem }
+.show { display: grid; grid-template-columns: minmax(0, 1fr); grid-area: 1 / 1 / 4; align-content: start; gap: .6rem }
+.aids { display: grid; align-content: start; gap: .4rem }
 header { display: flex; flex-wrap: wrap; align-items: baseline; gap: 0 .75rem }
 h2 { font-size: 1.5rem }
 .setting { color: var(--muted-foreground); font: italic 1rem var(--font-heading) }

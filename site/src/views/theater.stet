@@ -1,6 +1,8 @@
 // The screen on which a night is played.
 import ../rules/night { Night }
 import ../rules/script { dreams_a_night }
+import ./call_sheet { CallSheet }
+import ./running_order { RunningOrder }
 import ./cast_list { CastList }
 import ./cues { Cues }
 import ./dream_story { DreamStory }
@@ -12,6 +14,7 @@ pub view Theater(night: Night) {
   live dream = night.dream(@index)
 
   <div class="theater">
+    <CallSheet night={night}/>
     <section class="show">
       <header>
         <p class="eyebrow">"Dream {@index + 1} of {dreams_a_night}"</p>
@@ -27,5 +30,6 @@ pub view Theater(night: Night) {
       }
     </section>
     <Cues night={night}/>
+    <div class="aids"><RunningOrder night={night}/></div>
   </div>
 }

@@ -10,7 +10,7 @@ h3 { grid-column: 1 / -1; color: var(--feeling); border-bottom: 2px solid var(--
   align-items: center;
   justify-content: start;
   gap: 0;
-  padding: .3rem 0;
+  padding: .65rem 0 .3rem;
   border: 1px solid transparent;
   border-radius: .5rem;
   line-height: 1.25;
@@ -25,6 +25,7 @@ h3 { grid-column: 1 / -1; color: var(--feeling); border-bottom: 2px solid var(--
 .small-prop :global(svg) { scale: .68 }
 .medium-prop :global(svg) { scale: .85 }
 .stuck :global(svg) { opacity: .35 }
+.needed { position: absolute; top: 1rem; left: .15rem; color: var(--gold) }
 b { font-size: .78rem }
 small { color: var(--muted-foreground); font-size: .68rem; letter-spacing: -.02em }
 

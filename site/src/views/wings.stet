@@ -26,9 +26,13 @@ view Tile(night: Night, prop: Prop) {
     class.stuck={night.stage.refusal(prop) is not none}
     aria-label="Haul the {prop.name} {@direction}"
     aria-describedby="traits-{prop.name}"
+    data-tip={night.sleeper.memory(prop).title}
     on.click={game.haul(prop)}
   >
     <PropIcon prop={prop}/>
+    if night.sleeper.script().needs.has(prop) and not night.stirred().has(prop) {
+      <span class="needed">"★"</span>
+    }
     <b>{prop.label}</b>
     <small id="traits-{prop.name}">"{prop.scale.name} {prop.shape.name}"</small>
     if whereabouts(@is_onstage, night.stage.moved.has(prop)) is some(words) { <em>{words}</em> }

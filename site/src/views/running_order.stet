@@ -1,0 +1,25 @@
+// All of tonight's dreams at once, for planning ahead.
+import icons { Icon }
+import ../rules/night { Night }
+import ./cast_list { CastList }
+import ./sheet { Sheet }
+
+pub view RunningOrder(night: Night) {
+  var is_open = false
+
+  <button on.click={@is_open = true}>
+    <Icon name={icons.list_ordered}/>"See the dreams ahead"
+  </button>
+  if @is_open {
+    <Sheet title="Tonight's running order" is_wide={true} on.close={@is_open = false}>
+      <p>"The dreams to come are cast here as they would be if you moved nothing more."</p>
+      for index, dream in night.sleeper.script().dreams key index {
+        <h3 class="dream-title">
+          "Dream {index + 1}: {dream.title}"
+          if index < night.scenes.size { <span class="muted">" (played)"</span> }
+        </h3>
+        <CastList night={night} index={index}/>
+      }
+    </Sheet>
+  }
+}
