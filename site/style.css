@@ -1,6 +1,6 @@
 @import "stet/look";
 
-@palette { color: #e9b949 }
+@palette { color: #7a5fd0 }
 
 /* It's always night in here, so the page has one set of colors. */
 :root {
@@ -10,10 +10,13 @@
   --card: #221a3e;
   --popover: #282048;
   --muted: #2c2450;
+  --secondary: #3a2f68;
   --accent: #352b5e;
   --muted-foreground: #b9afd6;
   --border: #3d3367;
-  --input: #8176b0;
+  --input: #8c81bb;
+  --sidebar: #221a3e;
+  --primary-text: #f5c95c;
   --gold: #f5c95c;
   --ink: #241a38;
   --radius: 10px;
@@ -23,7 +26,7 @@
 body { background: radial-gradient(120rem 50rem at 50% -10rem, #2d2158, transparent) no-repeat var(--background) }
 h1, h2, h3, p { margin: 0 }
 h1, h2, h3 { font-family: var(--font-heading) }
-button.primary { background: var(--gold); color: var(--ink); font-weight: 700 }
+button.primary, .button.primary { background: var(--gold); color: var(--ink); font-weight: 700 }
 
 /* Anything that's about a feeling takes its color from here. */
 [data-feeling=comfort] { --feeling: #86dcae }

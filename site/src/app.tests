@@ -2,7 +2,7 @@ import test_tabs { BrowserTab, css, open_tab, wait }
 
 with test_tabs
 
-fn visit_nell() -> BrowserTab { open_tab("/") }
+fn visit_nell() -> BrowserTab { open_tab("/?sleeper=nell") }
 
 test "hauling takes moves, a fourth is refused, and hauling back returns one" {
   tab = visit_nell()
@@ -151,4 +151,65 @@ test "the running order keeps a played dream's cast, and forecasts the rest" {
     == ["Wardrobe 10/10", "Teapot 10/10", "Teapot 5/10", "Teapot 0/10"]
   expect tab.texts(css(".dream-title"))[..2]
     == ["Dream 1: The Meeting That Never Ends (played)", "Dream 2: High Tide on Main Street"]
+}
+
+test "each sleeper's night is kept, through a visit to another and a reload" {
+  tab = open_tab("/")
+  tab.click("Begin Nell's night")
+  play(tab, [["wardrobe off"]])
+  tab.click("Haul the moon on")
+  tab.click("Stagehands of the Night")
+  tab.click("Begin Otto's night")
+  expect tab.texts(css(".tile.onstage b")) == ["Teapot", "Overcoat", "Suitcase"]
+  tab.back()
+  tab.reload()
+  tab.click("Go on with Nell's night")
+  expect tab.is_visible("Dream 2 of 4") and tab.is_visible("2 moves left")
+  expect tab.texts(css(".tile.onstage b")) == ["Teapot", "Moon"]
+}
+
+test "a morning is counted once, and only for its own sleeper" {
+  tab = visit_nell()
+  for _ in 0..2 {
+    play(tab, [["wardrobe off"], [], ["trumpet on"], ["rowboat on"]])
+    tab.click("Play this night again")
+  }
+
+  tab.click("Stagehands of the Night")
+  expect tab.texts(css(".record"))[..2]
+    == ["★ Breakthrough · 1 of 6 mornings seen", "A restless night · 0 of 6 mornings seen"]
+}
+
+test "starting over in the middle of a night asks first" {
+  tab = visit_nell()
+  play(tab, [[]])
+  tab.click("Start the night over")
+  tab.click("Cancel")
+  expect tab.is_visible("Dream 2 of 4")
+  tab.click("Start the night over")
+  tab.click("Start over")
+  expect tab.is_visible("Dream 1 of 4")
+}
+
+test "two tabs share one crew, and don't get six moves" {
+  (first, second) = (visit_nell(), visit_nell())
+  first.click("Haul the wardrobe off")
+  second.click("Haul the moon on")
+  first.click("Haul the drum on")
+  second.click("Haul the radio on")
+  expect first.texts(css(".tile.onstage b")) == ["Teapot", "Moon", "Drum"]
+  expect second.texts(css(".tile.onstage b")) == ["Teapot", "Moon", "Drum"]
+}
+
+test "a save that breaks the rules is set aside" {
+  tab = visit_nell()
+  tab.click("Haul the moon on")
+  saved = tab.stored(:local, "stagehands") else panic("nothing was saved")
+  tab.store(:local, "stagehands", saved.replace(`"moved":["moon"]`, `"moved":[]`))
+  tab.reload()
+  expect tab.texts(css(".tile.onstage b")) == ["Teapot", "Wardrobe"]
+}
+
+test "an address that names nobody opens the lobby" {
+  expect open_tab("/?sleeper=macbeth").is_visible("Whose head tonight?")
 }

@@ -1,13 +1,21 @@
-// The state of the page. Views read it, and change it only through the functions here.
+// The state of the page, which is saved in the browser. Views read it, and change it only through
+// the functions here.
+import storage
+import widgets/dialog
 import widgets/toasts
-import ./rules/night { Night }
+import ./rules/logbook { Logbook }
 import ./rules/props { Prop }
 import ./rules/stage { Refusal }
+import ./story/sleepers { Sleeper }
 
-pub var tonight = Night(:nell)
+live saved = storage.slot("stagehands", Logbook())
 
-pub fn haul(prop: Prop) {
-  @tonight.haul(prop) catch refusal { toasts.show(explain(refusal), kind: :warning) }
+pub live book = @saved.value
+
+pub fn haul(sleeper: Sleeper, prop: Prop) {
+  @saved.change(it => it.haul(sleeper, prop)) catch refusal {
+    toasts.show(explain(refusal), kind: :warning)
+  }
 }
 
 table explain(refusal: Refusal) -> Str {
@@ -15,13 +23,20 @@ table explain(refusal: Refusal) -> Str {
   :no_room => "The stage holds four props. Haul one off first."
 }
 
-pub action pull_curtain() {
+pub action pull_curtain(sleeper: Sleeper) {
   skip if running
 
-  if @tonight.phase == :changing { @tonight.raise_curtain() } else { @tonight.lower_curtain() }
+  @saved.change(it => it.pull_curtain(sleeper))
 
   // The pause keeps a double click from throwing away a dream or a whole scene change.
   await sleep(600ms)
 }
 
-pub fn start_over() { @tonight = Night(@tonight.sleeper) }
+pub action start_over(sleeper: Sleeper) {
+  skip if running
+
+  is_finished = @book.night_of(sleeper).phase == :awake
+  if is_finished or await dialog.confirm("Start this night over?", accept: "Start over") {
+    @saved.change(it => it.start_over(sleeper))
+  }
+}

@@ -1,4 +1,5 @@
 // One night in one head: a scene change before each of four dreams, and then the morning.
+import json { Json }
 import ../story/sleepers { Sleeper }
 import ./casting { cast }
 import ./props { Prop }
@@ -21,6 +22,8 @@ pub type Night {
     :dreaming => 1 <= @scenes.size <= dreams_a_night
     :awake => @scenes.size == dreams_a_night
   }
+
+pub Night is Json
 
 pub fn Night.new(sleeper: Sleeper) -> Night {
   Night { sleeper, phase: :changing, stage: Stage(sleeper.script().leftovers), scenes: [] }

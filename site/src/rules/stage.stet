@@ -1,4 +1,5 @@
 // The stage during one scene change, and the moves that the crew may make on it.
+import json { Json }
 import ./props { Prop }
 import ./script { marks }
 
@@ -14,11 +15,21 @@ pub type Stage {
   pub readonly moved: List<Prop>,
 }
   claim @props.size <= marks
-  claim @moved.size <= moves_a_change and @moved.all_distinct(prop => prop)
+  // allow(slow-guard): the size is tested first, so there are at most three to compare.
+  claim @moved.size <= moves_a_change and has_no_repeats(@moved)
   // A prop is where the last dream left it, unless one of the moves was spent on it.
-  claim every prop: Prop {
+  claim every prop in Prop.all {
     @moved.has(prop) == (@props.has(prop) != @leftovers.has(prop))
   }
+
+pub Stage is Json
+
+// Loading a save has to test this, and it can't run the generic `all_distinct`.
+spec fn has_no_repeats(list: [Prop]) -> Bool {
+  every later in 0..list.size {
+    every earlier in 0..later { list[earlier] != list[later] }
+  }
+}
 
 pub fn Stage.new(leftovers: [Prop]) -> Stage {
   require leftovers.size <= marks
@@ -59,7 +70,7 @@ fn toggle(edit list: List<Prop>, prop: Prop) {
   }
 
   claim list.size <= old list.size + Int(not old list.has(prop))
-  claim if (old list).all_distinct(item => item) { list.all_distinct(item => item) }
+  claim if has_no_repeats(old list) { has_no_repeats(list) }
 
   if list.has(prop) { list.retain(other => other != prop) } else { list.push(prop) }
 }

@@ -25,7 +25,9 @@ pub view Cues(night: Night) {
         "Quiet, please"
       }
     </p>
-    <button class="primary" id="curtain" on.click={game.pull_curtain()}>{next_cue(night)}</button>
+    <button class="primary" id="curtain" on.click={game.pull_curtain(night.sleeper)}>
+      {next_cue(night)}
+    </button>
   </div>
 }
 

@@ -25,7 +25,7 @@ pub view MorningScene(night: Night) {
       </ul>
       <p class="decision">{@told.story}</p>
       <div class="row">
-        <button on.click={game.start_over()}>"Play this night again"</button>
+        <button on.click={game.start_over(night.sleeper)}>"Play this night again"</button>
       </div>
     </div>
   </article>

@@ -66,16 +66,18 @@ view Mark(role: Role, position: Int) {
   </g>
 }
 
-// Props that are in the wings are drawn too, so that they can slide on and off.
+// Props that are in the wings are drawn too, so that they can slide on and off. The click is a
+// shortcut for the prop's button on the shelves.
 view Actor(night: Night, prop: Prop, position: Size?) {
   live x = if position is some(at) { mark_x(at) } else { wing_x(prop) }
 
   <g
     class="actor"
+    role="presentation"
     class.onstage={position is not none}
     data-prop={prop.name}
     style.translate="{@x}px {floor_y}px"
-    on.click={if position is not none { game.haul(prop) }}
+    on.click={if position is not none { game.haul(night.sleeper, prop) }}
   >
     <g transform="scale({magnification(prop.scale)})">
       <ellipse rx="42" ry="4" fill="#241a38" opacity=".4"/>

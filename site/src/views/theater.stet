@@ -1,4 +1,5 @@
 // The screen on which a night is played.
+import ../game
 import ../rules/night { Night }
 import ../rules/script { dreams_a_night }
 import ./call_sheet { CallSheet }
@@ -30,6 +31,11 @@ pub view Theater(night: Night) {
       }
     </section>
     <Cues night={night}/>
-    <div class="aids"><RunningOrder night={night}/></div>
+    <div class="aids">
+      <RunningOrder night={night}/>
+      <button class="ghost" on.click={game.start_over(night.sleeper)}>
+        "Start the night over"
+      </button>
+    </div>
   </div>
 }
