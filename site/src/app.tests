@@ -213,3 +213,15 @@ test "a save that breaks the rules is set aside" {
 test "an address that names nobody opens the lobby" {
   expect open_tab("/?sleeper=macbeth").is_visible("Whose head tonight?")
 }
+
+test "the prompter speaks when asked, follows the hauls, and is quiet again in the next change" {
+  tab = visit_nell()
+  tab.click("Ask the prompter")
+  expect tab.is_visible("Psst. Try it with just the teapot onstage.")
+  tab.click("Haul the wardrobe off")
+  expect tab.is_visible("That'll do nicely, chief. Take it up.")
+  play(tab, [["wardrobe on"]])
+  expect not tab.screen().contains("too late")
+  tab.click("Ask the prompter")
+  expect tab.screen().contains("too late")
+}

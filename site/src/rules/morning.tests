@@ -23,3 +23,35 @@ test "a prop that played but didn't convince isn't cited" {
   night = play(:nell, [[:wardrobe], [:teapot], [], []])
   expect after(night) == Morning { outcome: :blank, cited: [] }
 }
+
+fn outcome(sleeper: Sleeper, changes: List<List<Prop>>) -> Outcome {
+  after(play(sleeper, changes)).outcome
+}
+
+// The prompter's tests reach the three breakthroughs.
+test "Nell can wake to each of her other mornings" {
+  expect outcome(:nell, [[], [], [], []]) == :led_by(:comfort)
+  expect outcome(:nell, [[], [], [:bicycle], []]) == :led_by(:daring)
+  expect outcome(:nell, [[], [], [], [:rowboat]]) == :led_by(:longing)
+  expect outcome(:nell, [[], [], [], [:candle]]) == :led_by(:dread)
+}
+
+test "Otto can wake to each of his other mornings" {
+  expect outcome(:otto, [[], [], [:suitcase, :bicycle, :candle], [:teapot, :radio]])
+    == :led_by(:comfort)
+  expect outcome(:otto, [[], [], [:suitcase, :bicycle, :drum], [:teapot, :moon]])
+    == :led_by(:daring)
+  expect outcome(:otto, [[], [], [:suitcase, :lighthouse], [:bicycle]]) == :led_by(:longing)
+  expect outcome(:otto, [[], [], [], []]) == :led_by(:dread)
+  expect outcome(:otto, [[:overcoat, :suitcase], [:teapot], [], []]) == :blank
+}
+
+test "Juno can wake to each of her other mornings" {
+  expect outcome(:juno, [[], [:bicycle], [:trumpet, :rowboat], [:rowboat, :lighthouse, :overcoat]])
+    == :led_by(:comfort)
+  expect outcome(:juno, [[], [:trumpet], [:moon, :candle, :overcoat], [:overcoat, :wardrobe]])
+    == :led_by(:daring)
+  expect outcome(:juno, [[], [], [:trumpet, :teapot], [:teapot, :radio]]) == :led_by(:longing)
+  expect outcome(:juno, [[], [], [], []]) == :led_by(:dread)
+  expect outcome(:juno, [[:drum, :moon], [:bicycle], [], []]) == :blank
+}

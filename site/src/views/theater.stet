@@ -7,6 +7,7 @@ import ./running_order { RunningOrder }
 import ./cast_list { CastList }
 import ./cues { Cues }
 import ./dream_story { DreamStory }
+import ./prompt_box { PromptBox }
 import ./scene { Scene }
 import ./wings { Wings }
 
@@ -33,6 +34,7 @@ pub view Theater(night: Night) {
     <Cues night={night}/>
     <div class="aids">
       <RunningOrder night={night}/>
+      if night.phase == :changing { <PromptBox night={night}/> }
       <button class="ghost" on.click={game.start_over(night.sleeper)}>
         "Start the night over"
       </button>

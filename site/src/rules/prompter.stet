@@ -1,0 +1,77 @@
+// The prompter has read ahead, and can tell whether a breakthrough is still within reach.
+import ../story/sleepers { Sleeper }
+import ./night { Night, stirred_by }
+import ./props { Prop }
+import ./script { dreams_a_night, marks }
+import ./stage { moves_a_change }
+
+// The search keeps a set of props as a number, with one bit for each.
+fn bits_of(group: [Prop]) -> u16 {
+  var bits: u16 = 0
+  for prop in group { bits |= u16(1) << Int(prop) }
+  bits
+}
+
+fn props_in(bits: u16) -> List<Prop> { Prop.all.filter(prop => (bits & bits_of([prop])) != 0) }
+
+const possible_scenes =
+  List.filled_by(1 << Prop.all.size, bits => u16(bits)).filter(bits => bits.count_ones() <= marks)
+
+fn moves_between(from: u16, to: u16) -> Int { (from ^ to).count_ones() }
+
+fn scenes_within_reach(leftovers: u16) -> List<u16> {
+  possible_scenes.filter(scene => moves_between(leftovers, scene) <= moves_a_change)
+}
+
+type Search {
+  sleeper: Sleeper,
+  dreads: u16,
+  stirrings: Map<(Int, u16), u16> = Map(),
+  dead_ends: Set<(Int, u16, u16)> = Set(),
+}
+
+fn Search.stirred(edit self, dream_index: Int, scene: u16) -> u16 {
+  if @stirrings.get((dream_index, scene)) is some(known) { return known }
+  roles = @sleeper.script().dreams[dream_index].roles
+  stirred = bits_of(stirred_by(roles, props_in(scene), @sleeper))
+  @stirrings[(dream_index, scene)] = stirred
+  stirred
+}
+
+// Whether playing this dream with this scene leaves a way to stir all that's `wanted`, and no
+// dread.
+fn Search.can_succeed(edit self, dream_index: Int, scene: u16, wanted: u16) -> Bool {
+  stirred = @stirred(dream_index, scene)
+  if (stirred & @dreads) != 0 { return false }
+  still_wanted = wanted & ~stirred
+  if dream_index + 1 == dreams_a_night { return still_wanted == 0 }
+  if @dead_ends.has((dream_index, scene, still_wanted)) { return false }
+
+  for next in scenes_within_reach(scene) {
+    if @can_succeed(dream_index + 1, next, still_wanted) { return true }
+  }
+
+  @dead_ends.add((dream_index, scene, still_wanted))
+  false
+}
+
+// What to have onstage for the next dream, or none if it's too late for a breakthrough. Of the
+// scenes that would do, it's the nearest to what the player has set.
+pub fn suggested_scene(night: Night) -> List<Prop>? {
+  require night.phase == :changing
+
+  sleeper = night.sleeper
+  stirred = bits_of(night.stirred())
+  dreads = bits_of(Prop.all.filter(prop => sleeper.feeling(prop) == :dread))
+  if (stirred & dreads) != 0 { return none }
+
+  var search = Search { sleeper, dreads }
+  wanted = bits_of(sleeper.script().needs) & ~stirred
+  current = bits_of(night.stage.props)
+  choices = scenes_within_reach(bits_of(night.stage.leftovers))
+  for scene in choices.sorted_by(choice => moves_between(current, choice)) {
+    if search.can_succeed(night.dream_index(), scene, wanted) { return props_in(scene) }
+  }
+
+  none
+}
