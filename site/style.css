@@ -2,21 +2,19 @@
 
 @palette { color: #7a5fd0 }
 
-/* It's always night in here, so the page has one set of colors. */
+/* It's always night in here, so the light colors are only for paper. */
 :root {
   color-scheme: dark;
-  --background: #16112b;
-  --foreground: #f4ecdc;
-  --card: #221a3e;
-  --popover: #282048;
-  --muted: #2c2450;
-  --secondary: #3a2f68;
-  --accent: #352b5e;
-  --muted-foreground: #b9afd6;
-  --border: #3d3367;
-  --input: #8c81bb;
-  --sidebar: #221a3e;
-  --primary-text: #f5c95c;
+  --background: light-dark(#fff, #16112b);
+  --foreground: light-dark(#241a38, #f4ecdc);
+  --card: light-dark(#fff, #221a3e);
+  --popover: light-dark(#fff, #282048);
+  --muted: light-dark(#f4f2fa, #2c2450);
+  --secondary: light-dark(#f4f2fa, #3a2f68);
+  --accent: light-dark(#f4f2fa, #352b5e);
+  --muted-foreground: light-dark(#574e75, #b9afd6);
+  --border: light-dark(#ddd8ea, #3d3367);
+  --input: light-dark(#6f6690, #8c81bb);
   --gold: #f5c95c;
   --ink: #241a38;
   --radius: 10px;

@@ -5,6 +5,7 @@ import widgets/toasts
 import widgets/tooltips
 import ./game
 import ./story/sleepers { Sleeper }
+import ./views/how_to_play { HowToPlay }
 import ./views/lobby { Lobby }
 import ./views/morning_scene { MorningScene }
 import ./views/theater { Theater }
@@ -15,6 +16,7 @@ view Page() {
   <div class="dark house">
     <nav>
       if @sleeper is not none { <a href="?">"Stagehands of the Night"</a> }
+      <HowToPlay/>
     </nav>
     <main>
       if @sleeper is some(sleeper) {

@@ -107,7 +107,24 @@ test "a night that stirs nothing ends in a morning that cites nothing" {
   tab = visit_nell()
   play(tab, [["wardrobe off"], ["teapot off"], [], []])
   expect tab.texts(css(".morning h2")) == ["Five past nine"]
-  expect tab.count(css(".echoes b")) == 0
+  expect tab.count(css(".echoes b, .thought")) == 0
+}
+
+test "a mixed night's morning tells and draws only the memories that led it" {
+  tab = visit_nell()
+  play(tab, [[], [], [], ["candle on"]])
+  expect tab.texts(css(".morning h2")) == ["Next slide, please"]
+  expect tab.texts(css(".echoes b")) == ["Hide-and-seek", "The party nobody came to"]
+  expect tab.count(css(".thought")) == 2
+  expect tab.count(css(".thought[data-prop=wardrobe], .thought[data-prop=candle]")) == 2
+  expect tab.attribute(css(".bedroom"), "aria-label") == "Nell wakes up looking afraid"
+  expect tab.texts(css(".report")) == [
+    "You stirred 1 of the 3 memories that Nell needed, and the dread of the wardrobe and the candle."
+      + " In the end, dread won out.",
+  ]
+  expect tab.texts(css(".album .seen b")) == ["Next slide, please"]
+  tab.click("Choose another sleeper")
+  expect tab.is_visible("See Nell's morning")
 }
 
 test "inspecting a match shows every prop's points, and why it did or didn't get the part" {
@@ -224,4 +241,15 @@ test "the prompter speaks when asked, follows the hauls, and is quiet again in t
   expect not tab.screen().contains("too late")
   tab.click("Ask the prompter")
   expect tab.screen().contains("too late")
+}
+
+test "the rules open and close, and the coaching note goes after the first change" {
+  tab = visit_nell()
+  tab.click("How to play")
+  expect tab.is_visible("The roles choose in order.")
+  tab.press("escape")
+  expect not tab.is_visible("The roles choose in order.")
+  expect tab.is_visible(css(".coaching"))
+  play(tab, [[]])
+  expect not tab.is_visible(css(".coaching"))
 }

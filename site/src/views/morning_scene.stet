@@ -1,9 +1,12 @@
 // The morning after: what the sleeper does, and the memories that made them do it.
+import ../art/bedroom_art { Bedroom }
 import ../art/prop_art { PropIcon }
 import ../game
-import ../rules/morning
+import ../rules/morning { Outcome }
 import ../rules/night { Night }
 import ../story/endings { ending }
+import ../story/sleepers { Sleeper }
+import ./wording { list_props }
 
 pub view MorningScene(night: Night) {
   live sleeper = night.sleeper
@@ -11,6 +14,7 @@ pub view MorningScene(night: Night) {
   live told = ending(@sleeper, @today.outcome)
 
   <article class="morning">
+    <Bedroom sleeper={@sleeper} today={@today}/>
     <div class="telling">
       <p class="eyebrow">"{@sleeper.label}'s morning"</p>
       <h2 tabindex="-1" autofocus>{@told.title}</h2>
@@ -24,9 +28,46 @@ pub view MorningScene(night: Night) {
         }
       </ul>
       <p class="decision">{@told.story}</p>
+      <p class="report">{report(night, @today.outcome)}</p>
       <div class="row">
+        <a class="button primary" href="?">"Choose another sleeper"</a>
         <button on.click={game.start_over(night.sleeper)}>"Play this night again"</button>
       </div>
     </div>
+    <Album sleeper={@sleeper} current={@today.outcome}/>
   </article>
+}
+
+// Why it was this morning and not another. Like the scene, it names nothing that wasn't stirred.
+fn report(night: Night, outcome: Outcome) -> Text {
+  (sleeper, stirred) = (night.sleeper, night.stirred())
+  needs = sleeper.script().needs
+  dreads = stirred.filter(prop => sleeper.feeling(prop) == :dread)
+  met = needs.count(prop => stirred.has(prop))
+  dread = if dreads.is_empty() { "no dread" } else { "the dread of {list_props(dreads)}" }
+  tally = "You stirred {met} of the {needs.size} memories that {sleeper.label} needed, and {dread}."
+  if outcome is :led_by(feeling) { "{tally} In the end, {feeling.name} won out." } else { tally }
+}
+
+// The sleeper's six mornings. One that hasn't been seen shows only what leads to it.
+view Album(sleeper: Sleeper, current: Outcome) {
+  <ul class="bare album" aria-label="{sleeper.label}'s mornings">
+    for at, outcome in morning.outcomes key at {
+      is_seen = game.book.has_seen(sleeper, outcome)
+      <li class.seen={is_seen} aria-current={if outcome == current { "true" }}>
+        <span class="eyebrow">{cause(outcome)}</span>
+        <b>
+          if is_seen { {ending(sleeper, outcome).title} } else { "Not seen yet" }
+        </b>
+      </li>
+    }
+  </ul>
+}
+
+fn cause(outcome: Outcome) -> Text {
+  match outcome {
+    :breakthrough => "★ Breakthrough"
+    :led_by(feeling) => "Mostly {feeling.name}"
+    :blank => "Nothing stirred"
+  }
 }

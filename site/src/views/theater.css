@@ -13,6 +13,24 @@ header { display: flex; flex-wrap: wrap; align-items: baseline; gap: 0 .75rem }
 h2 { font-size: 1.5rem }
 .setting { color: var(--muted-foreground); font: italic 1rem var(--font-heading) }
 
+.stage { position: relative }
+
+.coaching {
+  position: absolute;
+  inset: 12% 20% auto;
+  padding: .5rem .9rem;
+  border-radius: .4rem;
+  background: var(--foreground);
+  color: var(--ink);
+  font: 1.08rem/1.25 var(--font-heading);
+  text-align: center;
+  rotate: -1deg;
+}
+
+@media (max-width: 46rem) {
+  .coaching { position: static; margin-top: .6rem; font-size: .95rem; rotate: none }
+}
+
 @media (max-width: 72rem) {
   .theater { display: flex; flex-direction: column }
 }

@@ -23,7 +23,15 @@ pub view Theater(night: Night) {
         <h2>{@dream.title}</h2>
         <p class="setting">{@dream.setting}</p>
       </header>
-      <Scene night={night}/>
+      <div class="stage">
+        <Scene night={night}/>
+        if night.scenes.is_empty() {
+          <p class="coaching">
+            <b>"Choose a prop to haul it on or off. "</b>
+            "Each role in turn takes the best match onstage, and two ticks stir that prop's memory."
+          </p>
+        }
+      </div>
       if night.phase == :changing {
         <CastList night={night} index={@index}/>
         <Wings night={night}/>

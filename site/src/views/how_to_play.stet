@@ -1,0 +1,43 @@
+import icons { Icon }
+import ./sheet { Sheet }
+
+pub view HowToPlay() {
+  var is_open = false
+
+  <button class="ghost small" on.click={@is_open = true}>
+    <Icon name={icons.book_open}/>"How to play"
+  </button>
+  if @is_open {
+    <Sheet title="How to run a night" on.close={@is_open = false}>
+      <Rule title="You have three moves before each dream.">
+        "A move hauls one prop on or off, and the stage holds four. Haul a prop back, and you get "
+        "the move back. Whatever you don't move stays, and gets a part."
+      </Rule>
+      <Rule title="The roles choose in order.">
+        "Each takes the best match that's onstage and still free, however bad that is. A tie goes "
+        "in alphabetical order. To save a prop for a later role, give the earlier ones something "
+        "that they like better."
+      </Rule>
+      <Rule title="A match is out of 10.">
+        "The right size is worth 4, and one size off is worth 2. The right shape is worth 3. So is "
+        "the right association, and those are different in every head."
+      </Rule>
+      <Rule title="Two ticks stir a memory.">
+        "A prop that gets two of the three right is convincing, and stirs its own memory, whatever "
+        "the role. A badly cast prop stirs nothing, which is one way to keep a dread quiet."
+      </Rule>
+      <Rule title="After four dreams, it's morning.">
+        "Stir every ★ memory and no dread, and the sleeper has a breakthrough. Otherwise the "
+        "feeling with the most memories decides the day, and the newest memory settles a tie. Each "
+        "memory counts once."
+      </Rule>
+    </Sheet>
+  }
+}
+
+view Rule(title: Str, children: view()) {
+  <div>
+    <h3>{title}</h3>
+    <p class="muted">children()</p>
+  </div>
+}
