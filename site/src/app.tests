@@ -253,3 +253,28 @@ test "the rules open and close, and the coaching note goes after the first chang
   play(tab, [[]])
   expect not tab.is_visible(css(".coaching"))
 }
+
+test "the morning can't be thrown away in the moment that it appears" {
+  tab = visit_nell()
+  play(tab, [[], [], []])
+  pull_curtain(tab)
+  tab.click("Let Nell wake")
+  tab.click("Play this night again")
+  expect tab.texts(css(".morning h2")) == ["It's only a bridge"]
+}
+
+test "every screen fits a phone, and the morning opens at its picture" {
+  set_time_limit(120s)
+  tab = open_tab("/")
+  tab.resize(360, 700)
+  expect not tab.overflows_horizontally(css("html"))
+  tab.click("Begin Juno's night")
+  tab.click("Haul the moon off")
+  for _ in 0..8 {
+    expect not tab.overflows_horizontally(css("html"))
+    pull_curtain(tab)
+  }
+
+  expect not tab.overflows_horizontally(css("html"))
+  expect tab.bounding_box(css(".bedroom")).y > -20.0
+}

@@ -27,6 +27,8 @@ pub action pull_curtain(sleeper: Sleeper) {
   skip if running
 
   @saved.change(it => it.pull_curtain(sleeper))
+  await next_draw()
+  Window.scroll_into_view("top-of-scene")
 
   // The pause keeps a double click from throwing away a dream or a whole scene change.
   await sleep(600ms)
@@ -35,6 +37,8 @@ pub action pull_curtain(sleeper: Sleeper) {
 pub action start_over(sleeper: Sleeper) {
   skip if running
 
+  // The second half of a double click on the last curtain may land on the morning's button.
+  if pull_curtain.running { return }
   is_finished = @book.night_of(sleeper).phase == :awake
   if is_finished or await dialog.confirm("Start this night over?", accept: "Start over") {
     @saved.change(it => it.start_over(sleeper))

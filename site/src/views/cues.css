@@ -1,4 +1,5 @@
-.cues { display: flex; flex-wrap: wrap; align-items: center; align-self: start; gap: .6rem; padding: .75rem; border-radius: .75rem; background: var(--card) }
+/* The cues go above the call sheet, which grows, so that the button stays in one place. */
+.cues { grid-area: 1 / 2; display: flex; flex-wrap: wrap; align-items: center; align-self: start; gap: .6rem; padding: .75rem; border-radius: .75rem; background: var(--card) }
 svg { flex: none; width: clamp(4.5rem, 10vw, 6.5rem) }
 .hand { transition: opacity .4s }
 .spent { opacity: .15 }
@@ -6,7 +7,7 @@ svg { flex: none; width: clamp(4.5rem, 10vw, 6.5rem) }
 .primary { flex-basis: 100%; min-height: 2.9rem; font-size: 1.05rem }
 
 @media (max-width: 72rem) {
-  .cues { position: sticky; bottom: .4rem; flex-wrap: nowrap; align-self: stretch; padding: .5rem; background: var(--accent); box-shadow: 0 0 1.5rem #000 }
+  .cues { position: sticky; z-index: 2; bottom: .4rem; flex-wrap: nowrap; align-self: stretch; padding: .5rem; background: var(--accent); box-shadow: 0 0 1.5rem #000 }
   .moves { font-size: 1rem }
   .primary { flex-basis: auto; font-size: .95rem }
 }

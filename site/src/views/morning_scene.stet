@@ -14,7 +14,7 @@ pub view MorningScene(night: Night) {
   live told = ending(@sleeper, @today.outcome)
 
   <article class="morning">
-    <Bedroom sleeper={@sleeper} today={@today}/>
+    <div id="top-of-scene"><Bedroom sleeper={@sleeper} today={@today}/></div>
     <div class="telling">
       <p class="eyebrow">"{@sleeper.label}'s morning"</p>
       <h2 tabindex="-1" autofocus>{@told.title}</h2>

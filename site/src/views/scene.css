@@ -1,4 +1,4 @@
-.scene { display: block; width: 100%; border-radius: .75rem; background: #1d1638; box-shadow: 0 0 0 2px #8a6a35, 0 1rem 3rem #0008 }
+.scene { display: block; width: 100%; border-radius: .75rem; background: #1d1638; box-shadow: 0 0 0 2px #8a6a35 }
 
 .actor { visibility: hidden; transition: translate .9s ease-in-out, visibility .9s }
 .actor.onstage { visibility: visible }

@@ -31,6 +31,12 @@ h2 { font-size: 1.5rem }
   .coaching { position: static; margin-top: .6rem; font-size: .95rem; rotate: none }
 }
 
+/* On a phone, the stage stays in sight while the shelves scroll under it. */
+@media (max-width: 46rem) and (orientation: portrait) {
+  .stage { display: contents }
+  .stage :global(.scene) { position: sticky; top: 2px; z-index: 1 }
+}
+
 @media (max-width: 72rem) {
   .theater { display: flex; flex-direction: column }
 }

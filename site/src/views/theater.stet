@@ -18,7 +18,7 @@ pub view Theater(night: Night) {
   <div class="theater">
     <CallSheet night={night}/>
     <section class="show">
-      <header>
+      <header id="top-of-scene">
         <p class="eyebrow">"Dream {@index + 1} of {dreams_a_night}"</p>
         <h2>{@dream.title}</h2>
         <p class="setting">{@dream.setting}</p>

@@ -24,7 +24,7 @@ h3 { grid-column: 1 / -1; color: var(--feeling); border-bottom: 2px solid var(--
 .tile:hover :global(svg) { rotate: -5deg }
 .small-prop :global(svg) { scale: .68 }
 .medium-prop :global(svg) { scale: .85 }
-.stuck :global(svg) { opacity: .35 }
+.stuck :global(svg) { opacity: .5 }
 .needed { position: absolute; top: 1rem; left: .15rem; color: var(--gold) }
 b { font-size: .78rem }
 small { color: var(--muted-foreground); font-size: .68rem; letter-spacing: -.02em }
