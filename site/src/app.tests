@@ -278,3 +278,33 @@ test "every screen fits a phone, and the morning opens at its picture" {
   expect not tab.overflows_horizontally(css("html"))
   expect tab.bounding_box(css(".bedroom")).y > -20.0
 }
+
+test "a prop stirs its own feeling, and not its role's" {
+  tab = visit_nell()
+  play(tab, [["wardrobe off"]])
+  tab.click("Haul the rowboat on")
+  expect tab.is_visible("Inspect The Great Eel: Rowboat 7/10")
+  expect tab.is_visible("Stirs longing: Her first bridge")
+  pull_curtain(tab)
+  wait(3s)
+  expect tab.texts(css(".memory .eyebrow")) == ["It stirs comfort", "It stirs longing"]
+  expect tab.attribute(css("[data-prop=rowboat] .stirring"), "data-feeling") == "longing"
+}
+
+test "Otto's and Juno's nights can be played through to their breakthroughs" {
+  tab = open_tab("/?sleeper=otto")
+  play(tab, [["overcoat off", "suitcase off"], ["teapot off"]])
+  play(tab, [["bicycle on", "candle on", "lighthouse on"], ["drum on"]])
+  expect tab.texts(css(".morning h2")) == ["The ten o'clock ferry"]
+
+  tab.visit("/?sleeper=juno")
+  play(tab, [["moon off"], ["bicycle off", "trumpet off", "overcoat on"]])
+  play(tab, [["overcoat off", "radio on", "rowboat on"], ["radio off", "teapot on", "wardrobe on"]])
+  expect tab.texts(css(".morning h2")) == ["Hand up"]
+  expect tab.count(css(".thought")) == 5
+}
+
+test "clicking about at random breaks nothing" {
+  set_time_limit(120s)
+  open_tab("/?sleeper={each("nell", "otto", "juno")}").run_random_steps(80)
+}

@@ -4,7 +4,7 @@ import ./props { Prop }
 import ./roles { Role }
 
 // Whether a role would take `prop` over `rival`. A tie goes in alphabetical order.
-pub fn prefers(role: Role, prop: Prop, rival: Prop, sleeper: Sleeper) -> Bool {
+fn prefers(role: Role, prop: Prop, rival: Prop, sleeper: Sleeper) -> Bool {
   (score, rival_score) = (role.score(prop, sleeper), role.score(rival, sleeper))
   score > rival_score or (score == rival_score and Int(prop) < Int(rival))
 }

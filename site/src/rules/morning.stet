@@ -50,9 +50,16 @@ fn strongest_feeling(sleeper: Sleeper, stirred: [Prop]) -> Feeling? {
     any prop in stirred { sleeper.feeling(prop) == feeling }
   }
 
-  freshest = try stirred.reversed().max_by(prop => {
-    stirred.count(other => sleeper.feeling(other) == sleeper.feeling(prop))
-  })
+  claim every rival in stirred {
+    result is some(feeling)
+      and strength(sleeper.feeling(rival), sleeper, stirred) <= strength(feeling, sleeper, stirred)
+  }
 
+  freshest =
+    try stirred.reversed().max_by(prop => strength(sleeper.feeling(prop), sleeper, stirred))
   sleeper.feeling(freshest)
+}
+
+fn strength(feeling: Feeling, sleeper: Sleeper, stirred: [Prop]) -> Int {
+  stirred.count(prop => sleeper.feeling(prop) == feeling)
 }

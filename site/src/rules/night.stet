@@ -22,6 +22,8 @@ pub type Night {
     :dreaming => 1 <= @scenes.size <= dreams_a_night
     :awake => @scenes.size == dreams_a_night
   }
+  // Only a haul changes what's onstage. This also covers any method that's added later.
+  claim every method except [haul] { @stage.props == old @stage.props }
 
 pub Night is Json
 

@@ -31,3 +31,9 @@ test "it's too late once a dread is stirred" { expect suggested_scene(play(:nell
 test "it's too late once the last role that suits a needed prop has gone by" {
   expect suggested_scene(play(:nell, [[:wardrobe], [:teapot]])) is none
 }
+
+test "the prompter rescues a careless start, which leaves no move to spare" {
+  var night = play(:juno, [[:moon], [:bicycle, :trumpet, :overcoat]])
+  follow_prompter(edit night)
+  expect morning.after(night).outcome == :breakthrough
+}
