@@ -1,4 +1,5 @@
 import test_tabs { BrowserTab, css, open_tab, wait }
+import ./art/theater_art { outline }
 
 with test_tabs
 
@@ -307,4 +308,23 @@ test "Otto's and Juno's nights can be played through to their breakthroughs" {
 test "clicking about at random breaks nothing" {
   set_time_limit(120s)
   open_tab("/?sleeper={each("nell", "otto", "juno")}").run_random_steps(80)
+}
+
+test "each dream hangs its own backdrop, and chalks out what its roles want" {
+  tab = open_tab("/?sleeper=juno")
+  expect tab.texts(css(".backdrop text")) == ["Well?"]
+  play(tab, [[]])
+  expect tab.count(css(".backdrop text")) == 0
+  giraffe = css("[data-feeling=comfort] .chalk")
+  expect tab.attribute(giraffe, "d") == outline(:tall)
+  expect tab.attribute(giraffe, "transform") == "scale(2.05)"
+}
+
+test "a match of exactly six is marked as convincing, and one of five isn't" {
+  tab = visit_nell()
+  tab.click("See the dreams ahead")
+  tab.click("Inspect The Last Dry Spot: Teapot 10/10")
+  expect tab.texts(css(".convincing")) == ["10", "6"]
+  tab.press("escape")
+  expect tab.count(css(".convincing")) == 0 and tab.is_visible("Tonight's running order")
 }
