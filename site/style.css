@@ -10,8 +10,8 @@
   --card: light-dark(#fff, #221a3e);
   --popover: light-dark(#fff, #282048);
   --muted: light-dark(#f4f2fa, #2c2450);
-  --secondary: light-dark(#f4f2fa, #342a5e);
-  --accent: light-dark(#f4f2fa, #312858);
+  --secondary: light-dark(#f4f2fa, #312858);
+  --accent: light-dark(#f4f2fa, #302756);
   --muted-foreground: light-dark(#574e75, #b9afd6);
   --border: light-dark(#ddd8ea, #3d3367);
   --input: light-dark(#6f6690, #8c81bb);
