@@ -44,6 +44,15 @@ pub fn cast(roles: [Role], onstage: [Prop], sleeper: Sleeper) -> List<Prop> {
     }
   }
 
+  // Of the free props that tie for a role, the first in the alphabet gets it.
+  claim every at in 0..result.size {
+    every rival in onstage {
+      if roles[at].score(rival, sleeper) == roles[at].score(result[at], sleeper) {
+        result[..at].has(rival) or result[at].name <= rival.name
+      }
+    }
+  }
+
   // A role never goes unplayed while a prop stands idle.
   claim result.size == roles.size or every prop in onstage { result.has(prop) }
 

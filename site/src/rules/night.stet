@@ -65,10 +65,17 @@ pub fn Night.lower_curtain(edit self) {
 
 // The position of the dream that's being set or played, or of the last one after waking.
 pub fn Night.dream_index(self) -> Int {
+  claim 0 <= result < dreams_a_night
+  claim @scenes.size == result + Int(@phase != :changing)
+
   if @phase == :changing { @scenes.size } else { @scenes.size - 1 }
 }
 
-pub fn Night.dream(self, index: Int) -> read Dream { @sleeper.script().dreams[index] }
+pub fn Night.dream(self, index: Int) -> read Dream {
+  claim identical(result, @sleeper.script().dreams[index])
+
+  @sleeper.script().dreams[index]
+}
 
 // What was onstage for a dream. For one that's still to come, it's what is there now.
 pub fn Night.onstage_for(self, index: Int) -> [Prop] {
@@ -76,6 +83,10 @@ pub fn Night.onstage_for(self, index: Int) -> [Prop] {
 }
 
 pub fn Night.players(self, index: Int) -> List<Prop> {
+  // The page only sees a cast through here, so this carries the claims of `cast` out to it.
+  spec onstage = @scenes.get(index) else @stage.props
+  claim result == cast(@sleeper.script().dreams[index].roles, onstage, @sleeper)
+
   cast(@dream(index).roles, @onstage_for(index), @sleeper)
 }
 

@@ -37,6 +37,12 @@ table scale_points(steps_apart: Int) -> u8 {
 
 pub fn Role.audition(self, prop: Prop, sleeper: Sleeper) -> Match {
   spec tests = [prop.scale == @scale, prop.shape == @shape, sleeper.feeling(prop) == @part.feeling]
+  spec is_one_size_off = (prop.scale == :medium) != (@scale == :medium)
+
+  // These are the points that How to play promises.
+  claim result.scale == if prop.scale == @scale { 4 } else if is_one_size_off { 2 } else { 0 }
+  claim result.shape == if prop.shape == @shape { 3 } else { 0 }
+  claim result.feeling == if sleeper.memory(prop).feeling == @part.feeling { 3 } else { 0 }
 
   // This is the rule of thumb that the page gives: any two of the three will do.
   claim result.is_convincing() == (tests.count(is_met => is_met) >= 2)
@@ -50,7 +56,12 @@ pub fn Role.audition(self, prop: Prop, sleeper: Sleeper) -> Match {
   }
 }
 
-pub fn Role.score(self, prop: Prop, sleeper: Sleeper) -> Int { @audition(prop, sleeper).total() }
+pub fn Role.score(self, prop: Prop, sleeper: Sleeper) -> Int {
+  spec points = @audition(prop, sleeper)
+  claim result == points.scale + points.shape + points.feeling
+
+  @audition(prop, sleeper).total()
+}
 
 test "a match adds up size, shape and what the prop means to this sleeper" {
   boss = Role { title: "The Boss", part: :judge, scale: :huge, shape: :boxy }
