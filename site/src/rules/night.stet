@@ -4,7 +4,7 @@ import ../story/sleepers { Sleeper }
 import ./casting { cast }
 import ./props { Prop }
 import ./roles { Role, convincing_score }
-import ./script { Dream, dreams_a_night }
+import ./script { Dream, dreams_a_night, marks }
 import ./stage { Stage, moves_a_change }
 
 pub type Phase = changing | dreaming | awake
@@ -21,6 +21,11 @@ pub type Night {
     :changing => @scenes.size < dreams_a_night
     :dreaming => 1 <= @scenes.size <= dreams_a_night
     :awake => @scenes.size == dreams_a_night
+  }
+  claim every scene in @scenes { scene.size <= marks }
+  // A dream is played with what's onstage, and the next change begins with what that dream left.
+  claim if @scenes.last() is some(scene) {
+    scene == if @phase == :changing { @stage.leftovers } else { @stage.props }
   }
   // Only a haul changes what's onstage. This also covers any method that's added later.
   claim every method except [haul] { @stage.props == old @stage.props }

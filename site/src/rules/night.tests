@@ -31,3 +31,22 @@ test "a curtain that's pulled twice doesn't skip a dream or give more moves" {
   night.haul(:drum)
   expect night.dream_index() == 0 and not night.stage.props.has(:drum)
 }
+
+// Reads a saved night of Nell's, in which nothing has been moved since the last dream.
+fn is_readable(phase: Phase, onstage: Str, scenes: Str) -> Bool {
+  stage = `{"moved":[],"leftovers":` + onstage + `,"props":` + onstage + "}"
+  start = `{"sleeper":"nell","phase":"` + phase.name + `","stage":` + stage
+  json.try_decode<Night>(start + `,"scenes":` + scenes + "}") is not none
+}
+
+test "a saved night is refused if a prop left the stage without being moved" {
+  phase = each(Phase.changing, Phase.dreaming)
+  expect is_readable(phase, `["moon"]`, `[["moon"]]`)
+  expect not is_readable(phase, `["moon"]`, `[["moon","drum"]]`)
+}
+
+test "a saved night is refused if a dream had more props than parts" {
+  four = `"bicycle","candle","drum","moon"`
+  expect is_readable(:changing, "[{four}]", "[[{four}],[{four}]]")
+  expect not is_readable(:changing, "[{four}]", "[[{four},\"radio\"],[{four}]]")
+}
