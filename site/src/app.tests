@@ -147,6 +147,25 @@ test "inspecting a match shows every prop's points, and why it did or didn't get
   expect tab.texts(css(".verdict"))[..2] == ["Gets the part", "Outscored"]
 }
 
+test "an inspected match uses this sleeper's associations, and names the role that took each prop" {
+  tab = open_tab("/?sleeper=juno")
+  tab.click("Inspect The Hall Pass: Trumpet 7/10")
+  expect tab.texts(css(".candidate"))[..5] == ["Trumpet", "Bicycle", "Drum", "Moon", "Candle"]
+  expect tab.texts(css(".total")).join(" ") == "7 5 2 0 7 5 4 4 3 3 2 0"
+  expect tab.texts(css(".verdict"))[..5] == [
+    "Gets the part", "Already cast as The Cubbyhole", "Already cast as Theo",
+    "Already cast as The Principal", "In the wings",
+  ]
+
+  tab.visit("/?sleeper=otto")
+  tab.click("Inspect The Stout Porter: Nobody")
+  expect tab.texts(css(".total")).join(" ") == "5 4 4 10 8 5 4 2 2 2 2 2"
+  expect tab.texts(css(".verdict"))[..4] == [
+    "Already cast as The Waiting Room", "Already cast as The Inspector",
+    "Already cast as The Night Train", "In the wings",
+  ]
+}
+
 test "the call sheet ticks off a memory once its dream has played, and not before" {
   tab = visit_nell()
   tab.click("Haul the trumpet on")

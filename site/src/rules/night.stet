@@ -92,6 +92,9 @@ pub fn Night.players(self, index: Int) -> List<Prop> {
   spec onstage = @scenes.get(index) else @stage.props
   claim result == cast(@sleeper.script().dreams[index].roles, onstage, @sleeper)
 
+  // Every dream, whether played or forecast, has a part for all that's onstage and nothing else.
+  claim every prop: Prop { result.has(prop) == onstage.has(prop) }
+
   cast(@dream(index).roles, @onstage_for(index), @sleeper)
 }
 
