@@ -29,10 +29,20 @@ pub type Night {
   }
   // Only a haul changes what's onstage. This also covers any method that's added later.
   claim every method except [haul] { @stage.props == old @stage.props }
+  // A dream that has played is final, and only the end of one gives the crew new moves.
+  claim every method except [raise_curtain] { @scenes == old @scenes }
+  claim every method except [haul, lower_curtain] { identical(@stage, old @stage) }
+  claim every method { @sleeper == old @sleeper }
 
 pub Night is Json
 
+pub spec fn Night.is_untouched(self) -> Bool {
+  @scenes.is_empty() and @stage.moved.is_empty() and @stage.props == @sleeper.script().leftovers
+}
+
 pub fn Night.new(sleeper: Sleeper) -> Night {
+  claim result.sleeper == sleeper and result.is_untouched()
+
   Night { sleeper, phase: :changing, stage: Stage(sleeper.script().leftovers), scenes: [] }
 }
 
@@ -44,6 +54,11 @@ pub fn Night.haul(edit self, prop: Prop) {
   }
 
   claim @scenes == old @scenes and @stage.leftovers == old @stage.leftovers
+  claim @phase == old @phase
+
+  // During a change, the prop does move, unless there's no time or no room.
+  claim fails == old (@phase == :changing and not @stage.can_haul(prop))
+  claim if succeeds and @phase == :changing { @stage.props.has(prop) != old @stage.props.has(prop) }
 
   if @phase == :changing { @stage.haul(prop) }
 }
@@ -51,6 +66,7 @@ pub fn Night.haul(edit self, prop: Prop) {
 pub fn Night.raise_curtain(edit self) {
   claim identical(@stage, old @stage)
   claim @scenes == if old @phase == :changing { old @scenes + [@stage.props] } else { old @scenes }
+  claim @phase == if old @phase == :changing { :dreaming } else { old @phase }
 
   if @phase != :changing { return }
   @scenes.push(@stage.props)
@@ -62,6 +78,7 @@ pub fn Night.lower_curtain(edit self) {
   claim @stage.props == old @stage.props and @scenes == old @scenes
   claim if old @phase != :dreaming { identical(self, old self) }
   claim if old @phase == :dreaming { @stage.moves_left() == moves_a_change }
+  claim @phase != :dreaming
 
   if @phase != :dreaming { return }
   @stage = Stage(@stage.props)

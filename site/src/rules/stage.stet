@@ -38,7 +38,24 @@ pub fn Stage.new(leftovers: [Prop]) -> Stage {
   Stage { leftovers, props: leftovers, moved: [] }
 }
 
-pub fn Stage.moves_left(self) -> Int { moves_a_change - @moved.size }
+pub fn Stage.moves_left(self) -> Int {
+  // Each prop that isn't where the last dream left it has cost one of three moves.
+  claim result == 3 - Prop.all.count(prop => @props.has(prop) != @leftovers.has(prop))
+  claim result >= 0
+
+  // The two lists have the same props and no repeats, so neither is longer than the other.
+  spec displaced = Prop.all.filter(prop => @props.has(prop) != @leftovers.has(prop))
+  proof pigeonhole(@moved, prop => prop, displaced)
+  proof pigeonhole(displaced, prop => prop, @moved)
+  moves_a_change - @moved.size
+}
+
+// The numbers are written out, so that the claims don't take their limits from the code.
+pub spec fn Stage.can_haul(self, prop: Prop) -> Bool {
+  has_time = @moved.size < 3 or @moved.has(prop)
+  has_room = @props.size < 4 or @props.has(prop)
+  has_time and has_room
+}
 
 // Why a prop can't be hauled now, if it can't.
 pub fn Stage.refusal(self, prop: Prop) -> Refusal? {
@@ -49,9 +66,7 @@ pub fn Stage.refusal(self, prop: Prop) -> Refusal? {
 
 // Hauls a prop off if it's on, and on if it's off. Hauling it back returns the move.
 pub fn Stage.haul(edit self, prop: Prop) {
-  spec has_time = old (@moved.size < moves_a_change or @moved.has(prop))
-  spec has_room = old (@props.size < marks or @props.has(prop))
-  claim succeeds == (has_time and has_room)
+  claim succeeds == old @can_haul(prop)
   claim if fails { identical(self, old self) } else { @props.has(prop) != old @props.has(prop) }
   claim every other: Prop {
     other == prop or @props.has(other) == (old @props).has(other)
