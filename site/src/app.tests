@@ -228,6 +228,20 @@ test "starting over in the middle of a night asks first" {
   expect tab.is_visible("Dream 1 of 4")
 }
 
+test "starting over in one head leaves the other nights, and the album, as they were" {
+  (nell, otto) = (visit_nell(), open_tab("/?sleeper=otto"))
+  play(otto, [[]])
+  otto.click("Start the night over")
+
+  // Nell's whole night is played in another tab, while Otto's question is still open.
+  play(nell, [[], [], [], []])
+  otto.click("Start over")
+  expect otto.is_visible("Dream 1 of 4")
+  nell.reload()
+  expect nell.texts(css(".morning h2")) == ["It's only a bridge"]
+  expect nell.texts(css(".album .seen b")) == ["It's only a bridge"]
+}
+
 test "two tabs share one crew, and don't get six moves" {
   (first, second) = (visit_nell(), visit_nell())
   first.click("Haul the wardrobe off")

@@ -6,11 +6,34 @@ import ./night { Night }
 import ./props { Prop }
 
 pub type Logbook { nights: Map<Sleeper, Night>, mornings: Set<(Sleeper, Outcome)> }
+  // The page hauls for the sleeper that a night names, so that has to be the one it's filed under.
+  claim every sleeper, night in @nights { night.sleeper == sleeper }
+  // These also cover any method that's added later.
+  claim every method except [haul, start_over] {
+    every sleeper: Sleeper {
+      @night_of(sleeper).stage.props == (old self).night_of(sleeper).stage.props
+    }
+  }
+  claim every method except [pull_curtain] { @mornings == old @mornings }
+
 pub Logbook is Json
+
+pub spec fn keeps_other_nights(was: Logbook, now: Logbook, sleeper: Sleeper) -> Bool {
+  every other: Sleeper {
+    other == sleeper or identical(now.nights.get(other), was.nights.get(other))
+  }
+}
 
 pub fn Logbook.new() -> Logbook { Logbook { nights: Map(), mornings: Set() } }
 
 pub fn Logbook.night_of(self, sleeper: Sleeper) -> Night {
+  claim result.sleeper == sleeper
+  claim if @nights.get(sleeper) is some(kept) {
+    identical(result, kept)
+  } else {
+    result.is_untouched()
+  }
+
   @nights.get(sleeper) else Night(sleeper)
 }
 
@@ -23,14 +46,50 @@ pub fn Logbook.mornings_seen(self, sleeper: Sleeper) -> Int {
 }
 
 pub fn Logbook.haul(edit self, sleeper: Sleeper, prop: Prop) {
+  spec was = old @night_of(sleeper)
+  claim keeps_other_nights(old self, self, sleeper)
+  claim fails == (was.phase == :changing and not was.stage.can_haul(prop))
+  claim if fails or was.phase != :changing { identical(@night_of(sleeper), was) }
+
+  // The prop that's hauled moves, and no other does.
+  claim if succeeds and was.phase == :changing {
+    every other: Prop {
+      (@night_of(sleeper).stage.props.has(other) != was.stage.props.has(other)) == (other == prop)
+    }
+  }
+
+  claim @night_of(sleeper).phase == was.phase and @night_of(sleeper).scenes == was.scenes
+  claim @night_of(sleeper).stage.leftovers == was.stage.leftovers
+
   @nights.get_or_insert(sleeper, Night(sleeper)).haul(prop)
 }
 
 // Raises the curtain if it's down and lowers it if it's up, noting the morning if that has come.
 pub fn Logbook.pull_curtain(edit self, sleeper: Sleeper) {
+  spec was = old @night_of(sleeper)
+  claim keeps_other_nights(old self, self, sleeper)
+  claim (@night_of(sleeper).phase == :dreaming) == (was.phase == :changing)
+  claim @night_of(sleeper).scenes
+    == if was.phase == :changing { was.scenes + [was.stage.props] } else { was.scenes }
+
+  // The album gains the morning that the sleeper woke to, and nothing else, and loses none.
+  claim every whose: Sleeper {
+    every outcome: Outcome {
+      is_todays = whose == sleeper
+        and @night_of(sleeper).phase == :awake
+        and outcome == morning.after(@night_of(sleeper)).outcome
+      @has_seen(whose, outcome) == ((old self).has_seen(whose, outcome) or is_todays)
+    }
+  }
+
   edit tonight = @nights.get_or_insert(sleeper, Night(sleeper))
   if tonight.phase == :changing { tonight.raise_curtain() } else { tonight.lower_curtain() }
   if tonight.phase == :awake { @mornings.add((sleeper, morning.after(tonight).outcome)) }
 }
 
-pub fn Logbook.start_over(edit self, sleeper: Sleeper) { @nights[sleeper] = Night(sleeper) }
+pub fn Logbook.start_over(edit self, sleeper: Sleeper) {
+  claim keeps_other_nights(old self, self, sleeper)
+  claim @night_of(sleeper).is_untouched()
+
+  @nights[sleeper] = Night(sleeper)
+}

@@ -17,3 +17,8 @@ test "a save from the first release can still be read" {
   expect book.night_of(:juno).stage.props == [:drum, :trumpet, :bicycle, :radio]
   expect book.has_seen(:nell, :led_by(:comfort))
 }
+
+test "a save is refused if it files a night under the wrong sleeper" {
+  misfiled = first_save.replace(`"sleeper":"juno"`, `"sleeper":"otto"`)
+  expect json.try_decode<Logbook>(misfiled) is none
+}
