@@ -4,11 +4,24 @@ import widgets/dialog
 import widgets/toasts
 import widgets/tooltips
 import ./game
+import ./rules/logbook { Logbook }
 import ./story/sleepers { Sleeper }
 import ./views/how_to_play { HowToPlay }
 import ./views/lobby { Lobby }
 import ./views/morning_scene { MorningScene }
 import ./views/theater { Theater }
+
+// No handler, on any screen, changes a night except through the game's three controls.
+claim never uses Logbook.haul except [game.haul]
+claim never uses Logbook.pull_curtain except [game.pull_curtain]
+claim never uses Logbook.start_over except [game.start_over]
+claim never uses Storage.set except [game.haul, game.pull_curtain, game.start_over]
+
+// A night that isn't finished is never thrown away without asking.
+claim before Logbook.start_over(_, sleeper) {
+  dialog.confirm returned true
+    or any Logbook.night_of(_, whose) returned night { whose == sleeper and night.phase == :awake }
+}
 
 view Page() {
   live sleeper = Sleeper.from_name(router.query("sleeper") else "")
