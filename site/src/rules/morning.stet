@@ -12,6 +12,17 @@ pub const outcomes: List<Outcome> = [
 // `cited` are the props whose memories the morning scene gives as its reasons.
 pub data Morning { outcome: Outcome, cited: List<Prop> }
 
+// Every other feeling that was stirred has fewer memories, or has as many but none as new. This
+// does its own counting, so that a slip in `strength` can't change the rule too.
+pub spec fn leads(feeling: Feeling, sleeper: Sleeper, stirred: [Prop]) -> Bool {
+  own = stirred.count(prop => sleeper.feeling(prop) == feeling)
+  every at, rival in stirred {
+    theirs = stirred.count(prop => sleeper.feeling(prop) == sleeper.feeling(rival))
+    has_newer = any later in at..stirred.size { sleeper.feeling(stirred[later]) == feeling }
+    theirs < own or (theirs == own and has_newer)
+  }
+}
+
 pub fn after(night: Night) -> Morning {
   spec sleeper = night.sleeper
   spec has_all_needs = every prop in sleeper.script().needs { night.has_stirred(prop) }
@@ -25,6 +36,13 @@ pub fn after(night: Night) -> Morning {
   claim (result.outcome == :blank) == every prop: Prop { not night.has_stirred(prop) }
 
   claim (result.outcome == :breakthrough) == (has_all_needs and not has_dread)
+  claim if result.outcome == :breakthrough { result.cited == sleeper.script().needs }
+
+  // Any other morning is led by the strongest feeling, and cites all of its memories and no others.
+  claim if result.outcome is :led_by(feeling) { leads(feeling, sleeper, night.stirred()) }
+  claim if result.outcome is :led_by(feeling) {
+    result.cited == night.stirred().filter(prop => sleeper.feeling(prop) == feeling)
+  }
 
   decide(night.sleeper, night.stirred())
 }
@@ -54,6 +72,8 @@ fn strongest_feeling(sleeper: Sleeper, stirred: [Prop]) -> Feeling? {
     result is some(feeling)
       and strength(sleeper.feeling(rival), sleeper, stirred) <= strength(feeling, sleeper, stirred)
   }
+
+  claim if result is some(feeling) { leads(feeling, sleeper, stirred) }
 
   freshest =
     try stirred.reversed().max_by(prop => strength(sleeper.feeling(prop), sleeper, stirred))

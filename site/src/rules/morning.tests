@@ -55,3 +55,8 @@ test "Juno can wake to each of her other mornings" {
   expect outcome(:juno, [[], [], [], []]) == :led_by(:dread)
   expect outcome(:juno, [[:drum, :moon], [:bicycle], [], []]) == :blank
 }
+
+test "a breakthrough cites the needed memories, and not the others that were stirred" {
+  morning = decide(:nell, [:moon, :rowboat, :trumpet, :teapot])
+  expect morning == Morning { outcome: :breakthrough, cited: [:teapot, :trumpet, :rowboat] }
+}
