@@ -128,6 +128,22 @@ test "a mixed night's morning tells and draws only the memories that led it" {
   expect tab.is_visible("See Nell's morning")
 }
 
+test "the morning gives each cited memory its own echo, picture and color" {
+  tab = visit_nell()
+  play(tab, [["wardrobe off"], [], ["trumpet on"], ["rowboat on"]])
+  expect tab.texts(css(".echoes span")) == [
+    "She warms the pot first, and works out how to tell it plainly.",
+    "She hums eight bars that she once stood up for.",
+    "She looks at her drawing, and remembers how much she wanted this.",
+  ]
+  for (prop, feeling) in [("teapot", "comfort"), ("trumpet", "daring"), ("rowboat", "longing")] {
+    expect tab.count(css(".echoes [data-feeling={feeling}] [data-art={prop}]")) == 1
+    expect tab.count(css(".thought [data-art={prop}]")) == 1
+  }
+
+  expect tab.count(css("[data-art]")) == 6
+}
+
 test "inspecting a match shows every prop's points, and why it did or didn't get the part" {
   tab = visit_nell()
   for label in ["radio on", "candle on"] { tab.click("Haul the {label}") }

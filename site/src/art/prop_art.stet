@@ -7,7 +7,7 @@ pub view PropIcon(prop: Prop) {
 }
 
 pub view PropArt(prop: Prop) {
-  <g class="inked">
+  <g class="inked" data-art={prop.name}>
     match prop {
       :bicycle => <Bicycle/>
       :candle => <Candle/>
