@@ -1,5 +1,6 @@
 import test_tabs { BrowserTab, css, open_tab, wait }
 import ./art/theater_art { outline }
+import ./helpers { pull_curtain }
 
 with test_tabs
 
@@ -44,11 +45,6 @@ test "the cards and the stage follow the cast as props come and go" {
     == ["Too weak to stir anything.", "Stirs daring: The stolen solo", "No prop is left for it."]
   expect tab.count(css(".actor.onstage")) == 2
   expect is_drawn_at(tab, "teapot", 156) and is_drawn_at(tab, "trumpet", 372)
-}
-
-fn pull_curtain(tab: BrowserTab) {
-  tab.click(css("#curtain"))
-  wait(1s)
 }
 
 // Plays a dream after each list of hauls.
