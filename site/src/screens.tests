@@ -111,6 +111,13 @@ fn expect_morning(tab: BrowserTab, game: PlainGame) {
       == (game.stirred.has(prop) and game.is_dread(prop))
   }
 
+  needs = sleeper.script().needs
+  met = needs.count(prop => game.stirred.has(prop))
+  expect tab.has_text(css(".report"), "You stirred {met} of the {needs.size} memories")
+  if today.outcome is :led_by(feeling) {
+    expect tab.has_text(css(".report"), "{feeling.name} won out")
+  }
+
   // Wherever it's put on the screen, a memory has to be this sleeper's, and to have been stirred.
   screen = tab.screen()
   for whose in Sleeper.all {
@@ -122,17 +129,17 @@ fn expect_morning(tab: BrowserTab, game: PlainGame) {
   }
 }
 
-// Tries each list of hauls and then plays a dream, and returns the tab at the morning. The role at
-// `inspected` has its match opened in each dream.
-fn play_night(sleeper: Sleeper, changes: List<List<Prop>>, inspected: Int) -> BrowserTab {
+fn haul(tab: BrowserTab, edit game: PlainGame, prop: Prop) {
+  tab.click("Haul the {prop.name} {if game.onstage.has(prop) { "off" } else { "on" }}")
+  game.haul(prop)
+}
+
+// Plays a dream after trying each list of hauls, and opens the match of the role at `inspected`.
+fn play_night(sleeper: Sleeper, changes: List<List<Prop>>, inspected: Int) {
   tab = open_tab("/?sleeper={sleeper.name}")
   var game = PlainGame(sleeper)
   for dream, hauls in changes {
-    for prop in hauls {
-      tab.click("Haul the {prop.name} {if game.onstage.has(prop) { "off" } else { "on" }}")
-      game.haul(prop)
-    }
-
+    for prop in hauls { haul(tab, edit game, prop) }
     expect_change(tab, game, dream)
 
     // Halfway through, the running order has dreams that have played and dreams to come.
@@ -155,7 +162,6 @@ fn play_night(sleeper: Sleeper, changes: List<List<Prop>>, inspected: Int) -> Br
   }
 
   expect_morning(tab, game)
-  tab
 }
 
 // A night takes seconds on the page, so these are seeded and not generated. Six hauls a change are
@@ -165,5 +171,73 @@ test "every screen of a careless night agrees with the plain game" {
   seed = each(0..6)
   var rng = random.new(seed)
   changes = List.filled_by(4, _ => List.filled_by(6, _ => Prop.all[rng.below(Prop.all.size)]))
-  _ = play_night(Sleeper.all[seed % 3], changes, seed % 4)
+  play_night(Sleeper.all[seed % 3], changes, seed % 4)
+}
+
+// Plays a dream after each list of hauls, and returns the morning's title and the sleeper's look.
+fn wake_after(sleeper: Sleeper, changes: List<List<Prop>>) -> (Text, Text) {
+  tab = open_tab("/?sleeper={sleeper.name}")
+  var game = PlainGame(sleeper)
+  for hauls in changes {
+    for prop in hauls { haul(tab, edit game, prop) }
+    pull_curtain(tab)
+    game.play_dream()
+    pull_curtain(tab)
+  }
+
+  expect_morning(tab, game)
+  picture = tab.attribute(css(".bedroom"), "aria-label") else ""
+  (tab.texts(css(".morning h2"))[0], picture.replace("{sleeper.label} wakes up looking ", ""))
+}
+
+const looks: List<Text> = ["glad", "cozy", "fierce", "wistful", "afraid", "dazed"]
+
+// A way to each morning, with its title. Each sleeper's are in the order of `looks`.
+const mornings: List<(Sleeper, Text, List<List<Prop>>)> = [
+  (:nell, "Her name on the drawing", [[:wardrobe], [], [:trumpet], [:rowboat, :moon]]),
+  (:nell, "It's only a bridge", [[], [], [], []]),
+  (:nell, "A scene", [[], [], [:bicycle], []]),
+  (:nell, "Somewhere else", [[], [], [], [:rowboat]]),
+  (:nell, "Next slide, please", [[], [], [], [:candle]]),
+  (:nell, "Five past nine", [[:wardrobe], [:teapot], [], []]),
+  (
+    :otto,
+    "The ten o'clock ferry",
+    [[:overcoat, :suitcase], [:teapot], [:bicycle, :candle, :lighthouse], [:drum]],
+  ),
+  (:otto, "The good old days", [[], [], [:suitcase, :bicycle, :candle], [:teapot, :radio]]),
+  (:otto, "Round two", [[], [], [:suitcase, :bicycle, :drum], [:teapot, :moon]]),
+  (:otto, "The card", [[], [], [:suitcase, :lighthouse], [:bicycle]]),
+  (:otto, "Twelve years", [[], [], [], []]),
+  (:otto, "A Tuesday", [[:overcoat, :suitcase], [:teapot], [], []]),
+  (
+    :juno,
+    "Hand up",
+    [
+      [:moon],
+      [:bicycle, :trumpet, :overcoat],
+      [:overcoat, :radio, :rowboat],
+      [:radio, :teapot, :wardrobe],
+    ],
+  ),
+  (
+    :juno,
+    "A tummy ache",
+    [[], [:bicycle], [:trumpet, :rowboat], [:rowboat, :lighthouse, :overcoat]],
+  ),
+  (
+    :juno,
+    "The rescue mission",
+    [[], [:trumpet], [:moon, :candle, :overcoat], [:overcoat, :wardrobe]],
+  ),
+  (:juno, "The best eraser", [[], [], [:trumpet, :teapot], [:teapot, :radio]]),
+  (:juno, "Not a word", [[], [], [], []]),
+  (:juno, "Odd socks", [[:drum, :moon], [:bicycle], [], []]),
+]
+
+test "each of the eighteen mornings tells its own ending, and no memory that wasn't stirred" {
+  set_time_limit(120s)
+  at = each(0..18)
+  (sleeper, title, changes) = mornings[at]
+  expect wake_after(sleeper, changes) == (title, looks[at % looks.size])
 }
