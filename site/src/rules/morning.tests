@@ -60,3 +60,7 @@ test "a breakthrough cites the needed memories, and not the others that were sti
   morning = decide(:nell, [:moon, :rowboat, :trumpet, :teapot])
   expect morning == Morning { outcome: :breakthrough, cited: [:teapot, :trumpet, :rowboat] }
 }
+
+test "the album has one place for every morning" (wanted: Outcome) {
+  expect outcomes.count(listed => listed == wanted) == 1
+}
