@@ -1,13 +1,18 @@
+import random
 import ./helpers { play }
 import ./morning
+
+fn play_scene(edit night: Night, scene: [Prop]) {
+  for prop in night.stage.props.filter(prop => not scene.has(prop)) { night.haul(prop) }
+  for prop in scene.filter(prop => not night.stage.props.has(prop)) { night.haul(prop) }
+  night.raise_curtain()
+  night.lower_curtain()
+}
 
 fn follow_prompter(edit night: Night) {
   while night.phase != :awake {
     scene = suggested_scene(night) else panic("the prompter gave up")
-    for prop in night.stage.props.filter(prop => not scene.has(prop)) { night.haul(prop) }
-    for prop in scene.filter(prop => not night.stage.props.has(prop)) { night.haul(prop) }
-    night.raise_curtain()
-    night.lower_curtain()
+    play_scene(edit night, scene)
   }
 }
 
@@ -36,4 +41,52 @@ test "the prompter rescues a careless start, which leaves no move to spare" {
   var night = play(:juno, [[:moon], [:bicycle, :trumpet, :overcoat]])
   follow_prompter(edit night)
   expect morning.after(night).outcome == :breakthrough
+}
+
+fn hauls_between(from: [Prop], to: [Prop]) -> Int {
+  Prop.all.count(prop => from.has(prop) != to.has(prop))
+}
+
+// Tries every scene that the crew could set, without the search's bits or its list of scenes. A
+// scene is hopeful if it brings the breakthrough, or the prompter still has advice after it.
+fn hopeful_scenes(night: Night) -> List<List<Prop>> {
+  var scenes: List<List<Prop>> = [[]]
+  for prop in Prop.all {
+    scenes += scenes.filter(scene => scene.size < 4).map(scene => scene + [prop])
+  }
+
+  scenes.filter(scene => {
+    if hauls_between(night.stage.props, scene) > 3 { return false }
+    var later = copy night
+    play_scene(edit later, scene)
+    if later.phase == :awake { return morning.after(later).outcome == :breakthrough }
+    suggested_scene(later) is not none
+  })
+}
+
+test "the prompter names the nearest hopeful scene, and gives up only if there's none" {
+  set_time_limit(120s)
+  var night = Night(each(Sleeper.nell, Sleeper.otto, Sleeper.juno)), rng = random.new(each(0..8))
+  while night.phase != :awake {
+    hopeful = hopeful_scenes(night)
+    var meddled = copy night
+    for _ in 0..rng.below(4) {
+      meddled.haul(Prop.all[rng.below(Prop.all.size)]) catch _ {}
+    }
+
+    advice = suggested_scene(meddled)
+    expect (advice is none) == hopeful.is_empty()
+    if advice is some(scene) {
+      expect hopeful.has(scene)
+      expect hauls_between(meddled.stage.props, scene)
+        == hopeful.map(other => hauls_between(meddled.stage.props, other)).min()
+    }
+
+    // Careless play soon loses, so most changes keep the night alive.
+    is_careless = hopeful.is_empty() or rng.below(4) == 0
+    play_scene(
+      edit night,
+      if is_careless { meddled.stage.props } else { hopeful[rng.below(hopeful.size)] },
+    )
+  }
 }
