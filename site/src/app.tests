@@ -178,6 +178,22 @@ test "an inspected match uses this sleeper's associations, and names the role th
   ]
 }
 
+test "the shelves and the call sheet give this sleeper's associations" {
+  tab = open_tab("/?sleeper=otto")
+  expect tab.texts(css(".shelf h3, .shelf b")).join(" ")
+    == "comfort Candle Radio Wardrobe daring Drum Moon Rowboat"
+      + " longing Trumpet Bicycle Lighthouse dread Teapot Overcoat Suitcase"
+  expect tab.texts(css(".tile.onstage small")) == ["small round", "medium tall", "medium boxy"]
+  expect tab.attribute("Haul the teapot off", "data-tip") == "Mother's teapot"
+  expect tab.texts(css(".needed + b")) == ["Candle", "Drum", "Bicycle", "Lighthouse"]
+  expect tab.texts(css(".needs b")) == [
+    "Felix on the handlebars",
+    "The winter the lights failed",
+    "Two flashes for goodnight",
+    "Counting in the band",
+  ]
+}
+
 test "the call sheet ticks off a memory once its dream has played, and not before" {
   tab = visit_nell()
   tab.click("Haul the trumpet on")

@@ -103,6 +103,7 @@ fn expect_dream(tab: BrowserTab, game: PlainGame, dream: Int) {
 fn expect_morning(tab: BrowserTab, game: PlainGame) {
   (sleeper, today) = (game.sleeper, game.wake())
   expect tab.texts(css(".decision")) == [ending(sleeper, today.outcome).story]
+  expect tab.texts(css(".album .seen b")) == tab.texts(css(".morning h2"))
   expect tab.texts(css(".echoes b")) == today.cited.map(prop => sleeper.memory(prop).title)
   expect tab.texts(css(".echoes span")) == today.cited.map(prop => sleeper.memory(prop).echo)
   for prop in Prop.all {
