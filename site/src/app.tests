@@ -270,6 +270,21 @@ test "starting over in one head leaves the other nights, and the album, as they 
   expect nell.texts(css(".album .seen b")) == ["It's only a bridge"]
 }
 
+test "no control in one head reaches into another" {
+  names = ["nell", "otto", "juno"]
+  var others = names.map(name => open_tab("/?sleeper={name}"))
+  for other in others { play(other, [[]]) }
+  tab = others.remove(each(0..3))
+  screens = others.map(other => other.screen())
+
+  tab.click("Haul the {tab.texts(css(".tile.onstage b"))[0].lower_ascii()} off")
+  play(tab, [[]])
+  tab.click("Start the night over")
+  tab.click("Start over")
+  expect tab.is_visible("Dream 1 of 4")
+  expect others.map(other => other.screen()) == screens
+}
+
 test "two tabs share one crew, and don't get six moves" {
   (first, second) = (visit_nell(), visit_nell())
   first.click("Haul the wardrobe off")
