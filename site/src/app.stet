@@ -18,10 +18,7 @@ claim never uses Logbook.start_over except [game.start_over]
 claim never uses Storage.set except [game.haul, game.pull_curtain, game.start_over]
 
 // A night that isn't finished is never thrown away without asking.
-claim before Logbook.start_over(_, sleeper) {
-  dialog.confirm returned true
-    or any Logbook.night_of(_, whose) returned night { whose == sleeper and night.phase == :awake }
-}
+claim before Logbook.start_over(_, shown) { dialog.confirm returned true or shown.phase == :awake }
 
 view Page() {
   live sleeper = Sleeper.from_name(router.query("sleeper") else "")

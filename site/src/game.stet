@@ -13,7 +13,8 @@ live saved = storage.slot("stagehands", Logbook())
 pub live book = @saved.value
 
 pub fn haul(sleeper: Sleeper, prop: Prop) {
-  @saved.change(it => it.haul(sleeper, prop)) catch refusal {
+  shown = @book.night_of(sleeper)
+  @saved.change(it => it.haul(shown, prop)) catch refusal {
     toasts.show(explain(refusal), kind: :warning)
   }
 }
@@ -26,7 +27,8 @@ table explain(refusal: Refusal) -> Str {
 pub action pull_curtain(sleeper: Sleeper) {
   skip if running
 
-  @saved.change(it => it.pull_curtain(sleeper))
+  shown = @book.night_of(sleeper)
+  @saved.change(it => it.pull_curtain(shown))
   await next_draw()
   Window.scroll_into_view("top-of-scene")
 
@@ -39,8 +41,8 @@ pub action start_over(sleeper: Sleeper) {
 
   // The second half of a double click on the last curtain may land on the morning's button.
   if pull_curtain.running { return }
-  is_finished = @book.night_of(sleeper).phase == :awake
-  if is_finished or await dialog.confirm("Start this night over?", accept: "Start over") {
-    @saved.change(it => it.start_over(sleeper))
+  shown = @book.night_of(sleeper)
+  if shown.phase == :awake or await dialog.confirm("Start this night over?", accept: "Start over") {
+    @saved.change(it => it.start_over(shown))
   }
 }

@@ -29,3 +29,41 @@ test "ending an old dream doesn't raise the curtain on the scene that another ta
   tab.reload()
   expect tab.is_visible("Dream 3 of 4") and tab.is_visible("Raise the curtain")
 }
+
+const caught_up = "This night has changed in another tab. Here's where it stands now."
+
+// Each control, with how many pulls of the curtain it takes to reach a screen that has it.
+const controls: List<(Int, Text)> = [
+  (0, "Haul the wardrobe off"), (0, "Raise the curtain"), (0, "Start the night over"),
+  (1, "Change the scene"), (7, "Let Nell wake"), (8, "Play this night again"),
+]
+
+test "in a tab that's behind, every control just catches up, and says so" {
+  set_time_limit(120s)
+  (pulls, control) = controls[each(0..6)]
+  (tab, other) = (nell_after(pulls), nell_after(each(2, 3), browser: "other"))
+  miss_save(tab, other)
+  tab.click(control)
+  if control == "Start the night over" { tab.click("Start over") }
+  expect tab.stored(:local, "stagehands") == other.stored(:local, "stagehands")
+  expect tab.texts(css("main")) == other.texts(css("main"))
+  expect tab.is_visible(caught_up)
+}
+
+test "a tab that's only behind on another sleeper plays on, and keeps that night too" {
+  (tab, otto) = (nell_after(0), open_tab("/?sleeper=otto", browser: "other"))
+  helpers.pull_curtain(otto)
+  miss_save(tab, otto)
+  tab.click("Haul the moon on")
+  expect tab.is_visible("2 moves left") and not tab.is_visible(caught_up)
+  tab.visit("/?sleeper=otto")
+  expect tab.is_visible("Change the scene")
+}
+
+test "with no room to save, the page says so, and a night can still be played" {
+  tab = nell_after(1)
+  tab.set_storage_full(true)
+  for _ in 0..7 { helpers.pull_curtain(tab) }
+  expect tab.screen().contains("couldn't be saved")
+  expect tab.texts(css(".morning h2")) == ["It's only a bridge"]
+}

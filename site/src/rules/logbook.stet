@@ -45,10 +45,13 @@ pub fn Logbook.mornings_seen(self, sleeper: Sleeper) -> Int {
   morning.outcomes.count(outcome => @has_seen(sleeper, outcome))
 }
 
-pub fn Logbook.haul(edit self, sleeper: Sleeper, prop: Prop) {
+// Each change is given the night that the player was shown, and is refused if that's not the one
+// in the logbook, since they didn't mean it for any other.
+pub fn Logbook.haul(edit self, shown: Night, prop: Prop) {
+  spec sleeper = shown.sleeper
   spec was = old @night_of(sleeper)
   claim keeps_other_nights(old self, self, sleeper)
-  claim fails == (was.phase == :changing and not was.stage.can_haul(prop))
+  claim fails == (was != shown or (was.phase == :changing and not was.stage.can_haul(prop)))
   claim if fails or was.phase != :changing { identical(@night_of(sleeper), was) }
 
   // The prop that's hauled moves, and no other does.
@@ -61,35 +64,42 @@ pub fn Logbook.haul(edit self, sleeper: Sleeper, prop: Prop) {
   claim @night_of(sleeper).phase == was.phase and @night_of(sleeper).scenes == was.scenes
   claim @night_of(sleeper).stage.leftovers == was.stage.leftovers
 
-  @nights.get_or_insert(sleeper, Night(sleeper)).haul(prop)
+  @nights.get_or_insert(shown.sleeper, Night(shown.sleeper)).haul(prop)
 }
 
 // Raises the curtain if it's down and lowers it if it's up, noting the morning if that has come.
-pub fn Logbook.pull_curtain(edit self, sleeper: Sleeper) {
+pub fn Logbook.pull_curtain(edit self, shown: Night) {
+  spec sleeper = shown.sleeper
   spec was = old @night_of(sleeper)
   claim keeps_other_nights(old self, self, sleeper)
-  claim (@night_of(sleeper).phase == :dreaming) == (was.phase == :changing)
+  claim fails == (was != shown)
+  claim if fails { identical(self, old self) }
+  claim if succeeds { (@night_of(sleeper).phase == :dreaming) == (was.phase == :changing) }
+
+  // No dream is played with scenery that the player didn't see.
   claim @night_of(sleeper).scenes
-    == if was.phase == :changing { was.scenes + [was.stage.props] } else { was.scenes }
+    == if succeeds and shown.phase == :changing { was.scenes + [shown.stage.props] } else { was.scenes }
 
   // The album gains the morning that the sleeper woke to, and nothing else, and loses none.
   claim every whose: Sleeper {
     every outcome: Outcome {
-      is_todays = whose == sleeper
+      is_todays = succeeds
+        and whose == sleeper
         and @night_of(sleeper).phase == :awake
         and outcome == morning.after(@night_of(sleeper)).outcome
       @has_seen(whose, outcome) == ((old self).has_seen(whose, outcome) or is_todays)
     }
   }
 
-  edit tonight = @nights.get_or_insert(sleeper, Night(sleeper))
+  edit tonight = @nights.get_or_insert(shown.sleeper, Night(shown.sleeper))
   if tonight.phase == :changing { tonight.raise_curtain() } else { tonight.lower_curtain() }
-  if tonight.phase == :awake { @mornings.add((sleeper, morning.after(tonight).outcome)) }
+  if tonight.phase == :awake { @mornings.add((shown.sleeper, morning.after(tonight).outcome)) }
 }
 
-pub fn Logbook.start_over(edit self, sleeper: Sleeper) {
-  claim keeps_other_nights(old self, self, sleeper)
-  claim @night_of(sleeper).is_untouched()
+pub fn Logbook.start_over(edit self, shown: Night) {
+  claim keeps_other_nights(old self, self, shown.sleeper)
+  claim fails == ((old self).night_of(shown.sleeper) != shown)
+  claim if fails { identical(self, old self) } else { @night_of(shown.sleeper).is_untouched() }
 
-  @nights[sleeper] = Night(sleeper)
+  @nights[shown.sleeper] = Night(shown.sleeper)
 }

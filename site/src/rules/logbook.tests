@@ -38,20 +38,20 @@ test "a logbook that's saved after every step agrees with three plain games" (tu
     sleeper = turn.sleeper
     edit game = games[Int(sleeper)]
     if turn.starts_over or game.scenes.size == 4 {
-      book.start_over(sleeper)
+      book.start_over(book.night_of(sleeper))
       game = PlainGame(sleeper)
     }
 
     for prop in turn.hauls {
       // A refusal is fair only if the plain game leaves the prop alone too.
-      book.haul(sleeper, prop) catch _ {}
+      book.haul(book.night_of(sleeper), prop) catch _ {}
       reload(edit book)
       game.haul(prop)
     }
 
     for _ in 0..min(turn.dreams, 4 - game.scenes.size) {
       for _ in 0..2 {
-        book.pull_curtain(sleeper)
+        book.pull_curtain(book.night_of(sleeper))
         reload(edit book)
       }
 
