@@ -3,7 +3,7 @@
 import storage
 import widgets/dialog
 import widgets/toasts
-import ./rules/logbook { Logbook }
+import ./rules/logbook { Logbook, OutOfDate }
 import ./rules/props { Prop }
 import ./rules/stage { Refusal }
 import ./story/sleepers { Sleeper }
@@ -14,8 +14,11 @@ pub live book = @saved.value
 
 pub fn haul(sleeper: Sleeper, prop: Prop) {
   shown = @book.night_of(sleeper)
-  @saved.change(it => it.haul(shown, prop)) catch refusal {
-    toasts.show(explain(refusal), kind: :warning)
+  @saved.change(it => it.haul(shown, prop)) catch failure {
+    match failure {
+      Refusal(refusal) => toasts.show(explain(refusal), kind: :warning)
+      OutOfDate(_) => catch_up()
+    }
   }
 }
 
@@ -28,7 +31,7 @@ pub action pull_curtain(sleeper: Sleeper) {
   skip if running
 
   shown = @book.night_of(sleeper)
-  @saved.change(it => it.pull_curtain(shown))
+  @saved.change(it => it.pull_curtain(shown)) catch OutOfDate(_) { catch_up() }
   await next_draw()
   Window.scroll_into_view("top-of-scene")
 
@@ -43,6 +46,12 @@ pub action start_over(sleeper: Sleeper) {
   if pull_curtain.running { return }
   shown = @book.night_of(sleeper)
   if shown.phase == :awake or await dialog.confirm("Start this night over?", accept: "Start over") {
-    @saved.change(it => it.start_over(shown))
+    @saved.change(it => it.start_over(shown)) catch OutOfDate(_) { catch_up() }
   }
+}
+
+// A tab doesn't hear of the saves that are made while it's frozen.
+fn catch_up() {
+  @saved.read_again()
+  toasts.show("This night has changed in another tab. Here's where it stands now.")
 }

@@ -67,3 +67,15 @@ test "with no room to save, the page says so, and a night can still be played" {
   expect tab.screen().contains("couldn't be saved")
   expect tab.texts(css(".morning h2")) == ["It's only a bridge"]
 }
+
+test "a tab that couldn't save plays on, and doesn't undo another's save" {
+  (tab, otto) = (nell_after(0), open_tab("/?sleeper=otto"))
+  tab.set_storage_full(true)
+  helpers.pull_curtain(tab)
+  tab.set_storage_full(false)
+  otto.click("Haul the moon on")
+  helpers.pull_curtain(tab)
+  expect tab.is_visible("Dream 2 of 4") and tab.screen().contains("couldn't be saved")
+  otto.reload()
+  expect otto.is_visible("2 moves left")
+}

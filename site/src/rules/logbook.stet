@@ -18,6 +18,9 @@ pub type Logbook { nights: Map<Sleeper, Night>, mornings: Set<(Sleeper, Outcome)
 
 pub Logbook is Json
 
+// The night that the player was shown has since been changed, by another tab.
+pub data OutOfDate {}
+
 pub spec fn keeps_other_nights(was: Logbook, now: Logbook, sleeper: Sleeper) -> Bool {
   every other: Sleeper {
     other == sleeper or identical(now.nights.get(other), was.nights.get(other))
@@ -64,6 +67,7 @@ pub fn Logbook.haul(edit self, shown: Night, prop: Prop) {
   claim @night_of(sleeper).phase == was.phase and @night_of(sleeper).scenes == was.scenes
   claim @night_of(sleeper).stage.leftovers == was.stage.leftovers
 
+  if @night_of(shown.sleeper) != shown { fail OutOfDate {} }
   @nights.get_or_insert(shown.sleeper, Night(shown.sleeper)).haul(prop)
 }
 
@@ -74,11 +78,17 @@ pub fn Logbook.pull_curtain(edit self, shown: Night) {
   claim keeps_other_nights(old self, self, sleeper)
   claim fails == (was != shown)
   claim if fails { identical(self, old self) }
-  claim if succeeds { (@night_of(sleeper).phase == :dreaming) == (was.phase == :changing) }
+  claim if succeeds {
+    (@night_of(sleeper).phase == :dreaming) == (was.phase == :changing)
+  }
 
   // No dream is played with scenery that the player didn't see.
   claim @night_of(sleeper).scenes
-    == if succeeds and shown.phase == :changing { was.scenes + [shown.stage.props] } else { was.scenes }
+    == if succeeds and shown.phase == :changing {
+      was.scenes + [shown.stage.props]
+    } else {
+      was.scenes
+    }
 
   // The album gains the morning that the sleeper woke to, and nothing else, and loses none.
   claim every whose: Sleeper {
@@ -91,9 +101,12 @@ pub fn Logbook.pull_curtain(edit self, shown: Night) {
     }
   }
 
+  if @night_of(shown.sleeper) != shown { fail OutOfDate {} }
   edit tonight = @nights.get_or_insert(shown.sleeper, Night(shown.sleeper))
   if tonight.phase == :changing { tonight.raise_curtain() } else { tonight.lower_curtain() }
-  if tonight.phase == :awake { @mornings.add((shown.sleeper, morning.after(tonight).outcome)) }
+  if tonight.phase == :awake {
+    @mornings.add((shown.sleeper, morning.after(tonight).outcome))
+  }
 }
 
 pub fn Logbook.start_over(edit self, shown: Night) {
@@ -101,5 +114,6 @@ pub fn Logbook.start_over(edit self, shown: Night) {
   claim fails == ((old self).night_of(shown.sleeper) != shown)
   claim if fails { identical(self, old self) } else { @night_of(shown.sleeper).is_untouched() }
 
+  if @night_of(shown.sleeper) != shown { fail OutOfDate {} }
   @nights[shown.sleeper] = Night(shown.sleeper)
 }
