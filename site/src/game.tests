@@ -79,3 +79,16 @@ test "a tab that couldn't save plays on, and doesn't undo another's save" {
   otto.reload()
   expect otto.is_visible("2 moves left")
 }
+
+test "damage to Otto's night doesn't cost Nell's night or her album" {
+  tab = nell_after(8)
+  tab.visit("/?sleeper=otto")
+  tab.click("Haul the moon on")
+  text = tab.stored(:local, "stagehands") else panic("nothing was saved")
+  tab.store(:local, "stagehands", text.replace(`"moved":["moon"]`, `"moved":[]`))
+  tab.reload()
+  tab.click("Haul the drum on")
+  tab.visit("/?sleeper=nell")
+  expect tab.texts(css(".morning h2, .album .seen b"))
+    == ["It's only a bridge", "It's only a bridge"]
+}
