@@ -8,9 +8,22 @@ import ./rules/props { Prop }
 import ./rules/stage { Refusal }
 import ./story/sleepers { Sleeper }
 
-live saved = storage.slot("stagehands", Logbook())
+live saved = storage.slot("stagehands", Logbook(), from_text: logbook.salvage)
 
 pub live book = @saved.value
+
+// This reads the same save without salvaging it, just to find out whether anything was lost.
+live whole_save = storage.slot("stagehands", Logbook())
+
+task tell_of_damage {
+  run while @whole_save.is_unreadable
+
+  toasts.show(
+    "Your save is damaged. Whatever couldn't be read begins afresh.",
+    kind: :warning,
+    duration: 0s,
+  )
+}
 
 pub fn haul(sleeper: Sleeper, prop: Prop) {
   shown = @book.night_of(sleeper)

@@ -155,3 +155,13 @@ test "the player is told of a save that can't be read at all" {
   tab = lobby_with(save_of(parts_of_a_save()).first_bytes(200))
   expect parts_kept(tab) == List.filled(6, false) and tab.is_visible(damage_notice)
 }
+
+test "the next save mends a damaged one, and keeps a copy of what it replaced" {
+  damaged = save_of(parts_of_a_save()).replace("juno", "macbeth")
+  tab = lobby_with(damaged)
+  tab.click("Go on with Nell's night")
+  tab.click("Haul the moon off")
+  tab.reload()
+  expect tab.is_visible("2 moves left") and not tab.is_visible(damage_notice)
+  expect tab.stored(:local, "stagehands.replaced") == damaged
+}

@@ -29,6 +29,24 @@ pub spec fn keeps_other_nights(was: Logbook, now: Logbook, sleeper: Sleeper) -> 
 
 pub fn Logbook.new() -> Logbook { Logbook { nights: Map(), mornings: Set() } }
 
+// Reads a save. If it's damaged, this keeps each night and each morning that can still be read.
+pub fn salvage(text: Str) -> Logbook? {
+  if json.try_decode<Logbook>(text) is some(whole) { return whole }
+
+  save = json.parse(text) catch json.Error(_) { return none }
+  var book = Logbook()
+  for entry in save.at("nights").as_list() else json.no_items {
+    (sleeper, night) = json.try_decode<(Sleeper, Night)>(entry.json()) else continue
+    if night.sleeper == sleeper { book.nights[sleeper] = night }
+  }
+
+  for entry in save.at("mornings").as_list() else json.no_items {
+    book.mornings.add(json.try_decode<(Sleeper, Outcome)>(entry.json()) else continue)
+  }
+
+  book
+}
+
 pub fn Logbook.night_of(self, sleeper: Sleeper) -> Night {
   claim result.sleeper == sleeper
   claim if @nights.get(sleeper) is some(kept) {

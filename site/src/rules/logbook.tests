@@ -25,6 +25,13 @@ test "a save is refused if it files a night under the wrong sleeper" {
   expect json.try_decode<Logbook>(misfiled) is none
 }
 
+test "salvaging leaves out a misfiled night, and keeps that of the sleeper whom it names" {
+  misfiled = first_save.replace(`"sleeper":"juno"`, `"sleeper":"otto"`)
+  book = salvage(misfiled) else panic("nothing was salvaged")
+  expect book.night_of(:juno) == Night(:juno)
+  expect book.night_of(:otto) == json.decode<Logbook>(first_save).night_of(:otto)
+}
+
 // A turn in one head: perhaps a fresh start, then some hauls, and then some dreams.
 type DreamCount = Int where 0 <= it <= 4
 data Turn { sleeper: Sleeper, starts_over: Bool, hauls: List<Prop>, dreams: DreamCount }

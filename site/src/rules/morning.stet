@@ -1,9 +1,11 @@
 // What the sleeper does about their problem, given the memories that the night stirred.
+import json { Json }
 import ../story/sleepers { Sleeper }
 import ./night { Night }
 import ./props { Feeling, Prop }
 
 pub type Outcome = breakthrough | led_by(Feeling) | blank
+pub Outcome is Json
 
 pub const outcomes: List<Outcome> = [
   :breakthrough, :led_by(:comfort), :led_by(:daring), :led_by(:longing), :led_by(:dread), :blank,

@@ -1,4 +1,5 @@
 // The three heads that the crew can work in.
+import json { Json }
 import ../rules/props { Feeling, Memory, Prop }
 import ../rules/script { Script }
 import ./juno_dreams
@@ -13,6 +14,8 @@ pub table Sleeper | label: Str | about: Str             | difficulty: Str {
   otto            | "Otto"     | "74, retired ferryman" | "A restless night"
   juno            | "Juno"     | "9, hamster monitor"   | "A wild night"
 }
+
+pub Sleeper is Json
 
 pub fn Sleeper.problem(self) -> Str {
   match self {
