@@ -22,3 +22,9 @@ test "a full stage takes nothing more, not even a prop that was just hauled off"
   expect stage.haul(:moon) fails :no_room
   expect stage.moves_left() == 1
 }
+
+test "a saved stage is refused if it has the same prop twice" {
+  saved = `{"leftovers":["moon"],"props":["moon"],"moved":[]}`
+  expect json.try_decode<Stage>(saved) is not none
+  expect json.try_decode<Stage>(saved.replace(`"props":[`, `"props":["moon",`)) is none
+}
