@@ -59,6 +59,13 @@ pub spec fn Stage.can_haul(self, prop: Prop) -> Bool {
 
 // Why a prop can't be hauled now, if it can't.
 pub fn Stage.refusal(self, prop: Prop) -> Refusal? {
+  // The reason that the player is given is true of the props that they can see.
+  claim if result == :no_time {
+    Prop.all.count(other => @props.has(other) != @leftovers.has(other)) == 3
+  }
+
+  claim if result == :no_room { Prop.all.count(other => @props.has(other)) == 4 }
+
   if @moves_left() == 0 and not @moved.has(prop) { return :no_time }
   if @props.size == marks and not @props.has(prop) { return :no_room }
   none
