@@ -14,7 +14,8 @@ pub type Stage {
   pub readonly props: List<Prop>,
   pub readonly moved: List<Prop>,
 }
-  claim @props.size <= marks
+  // allow(slow-guard): the size is tested first, so there are at most four to compare.
+  claim @props.size <= marks and has_no_repeats(@props)
   // allow(slow-guard): the size is tested first, so there are at most three to compare.
   claim @moved.size <= moves_a_change and has_no_repeats(@moved)
   // A prop is where the last dream left it, unless one of the moves was spent on it.
@@ -33,6 +34,7 @@ spec fn has_no_repeats(list: [Prop]) -> Bool {
 
 pub fn Stage.new(leftovers: [Prop]) -> Stage {
   require leftovers.size <= marks
+  proved require has_no_repeats(leftovers)
   claim result.props == leftovers and result.moves_left() == moves_a_change
 
   Stage { leftovers, props: leftovers, moved: [] }
@@ -66,6 +68,10 @@ pub fn Stage.refusal(self, prop: Prop) -> Refusal? {
 
   claim if result == :no_room { Prop.all.count(other => @props.has(other)) == 4 }
 
+  // As in `moves_left`, the two lists have the same props and no repeats.
+  spec in_sight = Prop.all.filter(other => @props.has(other))
+  proof pigeonhole(@props, other => other, in_sight)
+  proof pigeonhole(in_sight, other => other, @props)
   if @moves_left() == 0 and not @moved.has(prop) { return :no_time }
   if @props.size == marks and not @props.has(prop) { return :no_room }
   none
