@@ -1,6 +1,7 @@
 // In a narrow window the stage and the cues stay put while the rest scrolls, so they can hide
 // things.
 import test_tabs { BrowserTab, css, open_tab }
+import ./helpers { pull_curtain }
 
 with test_tabs
 
@@ -16,4 +17,35 @@ test "tabbing to the first match in a narrow window brings it out from under the
   for _ in 0..3 { tab.press("tab") }
   expect tab.is_focused("Inspect The Boss: Wardrobe 10/10")
   expect not tab.bounding_box(css(":focus")).overlaps(tab.bounding_box(css(".cues")))
+}
+
+// A phone, a narrow window, a laptop's window at 200%, and the widest that has the cues at its
+// foot.
+fn open_each_size() -> BrowserTab {
+  (width, height) = each((390, 700), (730, 760), (640, 400), (1152, 700))
+  open_at(width, height)
+}
+
+fn expect_focus_in_sight(tab: BrowserTab) {
+  focus = tab.bounding_box(css(":focus"))
+  expect not focus.overlaps(tab.bounding_box(css(".scene")))
+  expect not focus.overlaps(tab.bounding_box(css(".cues"))) or tab.is_focused(css("#curtain"))
+}
+
+test "every control is in sight when it's tabbed to, either way, in a change and in a dream" {
+  set_time_limit(120s)
+  tab = open_each_size()
+  for _ in 0..2 {
+    tab.focus("How to play")
+    buttons = tab.count(css(".theater button"))
+    for key in ["tab", "shift+tab"] {
+      for _ in 0..buttons {
+        tab.press(key)
+        expect_focus_in_sight(tab)
+      }
+    }
+
+    expect tab.is_focused("How to play")
+    pull_curtain(tab)
+  }
 }
