@@ -35,8 +35,12 @@ h2 { font-size: 1.5rem }
 @media (max-width: 46rem) and (orientation: portrait) {
   .stage { display: contents }
   .stage :global(.scene) { position: sticky; top: 2px; z-index: 1 }
+  :is(.show, .aids) :global(button) { scroll-margin-top: calc(100vw * 420 / 960 + .5rem) }
 }
 
 @media (max-width: 72rem) {
   .theater { display: flex; flex-direction: column }
+
+  /* The margins keep a button that's tabbed to clear of the cues, and of the stage above. */
+  :is(.show, .aids) :global(button) { scroll-margin-bottom: 5rem }
 }
