@@ -49,3 +49,16 @@ test "every control is in sight when it's tabbed to, either way, in a change and
     pull_curtain(tab)
   }
 }
+
+test "a refusal doesn't cover the moves that are left, or the curtain's button" {
+  set_time_limit(120s)
+  tab = open_each_size()
+  for label in ["wardrobe off", "moon on", "drum on", "radio on"] {
+    tab.press_in("Haul the {label}", "enter")
+  }
+
+  // This scrolls up, since the cues leave the window's foot at the very end of the page.
+  tab.focus("How to play")
+  expect tab.has_text(css(".toast"), "raise the curtain")
+  expect not tab.bounding_box(css(".toast")).overlaps(tab.bounding_box(css(".cues")))
+}
