@@ -56,3 +56,8 @@ button.primary, .button.primary { background: var(--gold); color: var(--ink); fo
 @media (prefers-reduced-motion: reduce) {
   * { animation: none !important; transition: none !important }
 }
+
+/* In a narrow window the cues are at the foot, so toasts go at the top. */
+@media (max-width: 72rem) {
+  .toasts { --toasts-inset: 2.6rem 1rem auto auto }
+}
