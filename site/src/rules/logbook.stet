@@ -27,7 +27,14 @@ pub spec fn keeps_other_nights(was: Logbook, now: Logbook, sleeper: Sleeper) -> 
   }
 }
 
-pub fn Logbook.new() -> Logbook { Logbook { nights: Map(), mornings: Set() } }
+pub fn Logbook.new() -> Logbook {
+  claim every sleeper: Sleeper { result.night_of(sleeper).is_untouched() }
+  claim every sleeper: Sleeper {
+    every outcome: Outcome { not result.has_seen(sleeper, outcome) }
+  }
+
+  Logbook { nights: Map(), mornings: Set() }
+}
 
 // Reads a save. If it's damaged, this keeps each night and each morning that can still be read.
 pub fn salvage(text: Str) -> Logbook? {
