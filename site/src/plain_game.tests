@@ -3,26 +3,60 @@
 import ./rules/morning { Morning }
 import ./rules/props { Prop }
 import ./rules/roles { Role }
+import ./rules/script { Dream }
 import ./story/sleepers { Sleeper }
+import ./story/stagings { Staging }
+
+pub const all_stagings = List.filled_by(18, at => Staging(Sleeper.all[at / 6], at % 6 + 1))
+
+// The order and the opening scenery of each of those, as the owner wrote them.
+const setups: List<Text> = [
+  "1234: teapot, wardrobe",
+  "4231: candle, bicycle, suitcase, moon",
+  "3241: overcoat, wardrobe, candle",
+  "2134: moon, drum, overcoat, wardrobe",
+  "3214: radio, drum, wardrobe, candle",
+  "3124: candle, moon, lighthouse, bicycle",
+  "1234: overcoat, suitcase, teapot",
+  "2341: bicycle, moon, rowboat, wardrobe",
+  "1324: trumpet, moon, teapot",
+  "4321: wardrobe, trumpet, moon, overcoat",
+  "3241: moon, rowboat, overcoat, teapot",
+  "3142: radio, overcoat, bicycle, suitcase",
+  "1234: bicycle, drum, moon, trumpet",
+  "3412: candle, trumpet, moon",
+  "1423: suitcase, candle, bicycle, lighthouse",
+  "4123: lighthouse, trumpet, moon, candle",
+  "4321: drum, moon, bicycle, suitcase",
+  "2341: trumpet, overcoat, wardrobe, lighthouse",
+]
 
 pub data PlainGame {
   sleeper: Sleeper,
+  order: List<Int>,
+  opening: List<Prop>,
   onstage: List<Prop>,
   scenes: List<List<Prop>> = [],
   stirred: List<Prop> = [],
 }
 
-pub fn PlainGame.new(sleeper: Sleeper) -> PlainGame {
-  PlainGame { sleeper, onstage: sleeper.script().leftovers }
+pub fn PlainGame.new(staging: Staging) -> PlainGame {
+  setup = setups[6 * Int(staging.sleeper) + staging.number - 1]
+  order = setup.bytes[..4].map(digit => Int(digit - '1'))
+  opening =
+    setup[6..].split_text(", ").list().map(name => Prop.from_name(name) else panic("no such prop"))
+  PlainGame { sleeper: staging.sleeper, order, opening, onstage: opening }
 }
 
-pub fn PlainGame.roles(self, dream: Int) -> [Role] { @sleeper.script().dreams[dream].roles }
+pub fn PlainGame.dream(self, at: Int) -> read Dream { @sleeper.script().dreams[@order[at]] }
+
+pub fn PlainGame.roles(self, dream: Int) -> [Role] { @dream(dream).roles }
 
 pub fn PlainGame.is_dread(self, prop: Prop) -> Bool { @sleeper.memory(prop).feeling == :dread }
 
 // How many moves it takes to set this scene, from what the last dream left.
 pub fn PlainGame.moves_for(self, scene: [Prop]) -> Int {
-  leftovers = @scenes.last() else @sleeper.script().leftovers
+  leftovers = @scenes.last() else @opening
   Prop.all.count(prop => scene.has(prop) != leftovers.has(prop))
 }
 

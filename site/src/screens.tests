@@ -7,6 +7,7 @@ import ./rules/props { Prop }
 import ./story/endings { ending }
 import ./story/flops { flop }
 import ./story/sleepers { Sleeper }
+import ./story/stagings { Staging }
 
 with test_tabs
 
@@ -138,7 +139,7 @@ fn haul(tab: BrowserTab, edit game: PlainGame, prop: Prop) {
 // Plays a dream after trying each list of hauls, and opens the match of the role at `inspected`.
 fn play_night(sleeper: Sleeper, changes: List<List<Prop>>, inspected: Int) {
   tab = open_tab("/?sleeper={sleeper.name}")
-  var game = PlainGame(sleeper)
+  var game = PlainGame(Staging(sleeper, 1))
   for dream, hauls in changes {
     for prop in hauls { haul(tab, edit game, prop) }
     expect_change(tab, game, dream)
@@ -178,7 +179,7 @@ test "every screen of a careless night agrees with the plain game" {
 // Plays a dream after each list of hauls, and returns the morning's title and the sleeper's look.
 fn wake_after(sleeper: Sleeper, changes: List<List<Prop>>) -> (Text, Text) {
   tab = open_tab("/?sleeper={sleeper.name}")
-  var game = PlainGame(sleeper)
+  var game = PlainGame(Staging(sleeper, 1))
   for hauls in changes {
     for prop in hauls { haul(tab, edit game, prop) }
     pull_curtain(tab)

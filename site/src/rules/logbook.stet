@@ -1,6 +1,7 @@
 // What's kept between visits: the night that each sleeper is in, and the mornings seen so far.
 import json { Json }
 import ../story/sleepers { Sleeper }
+import ../story/stagings { Staging }
 import ./morning { Outcome }
 import ./night { Night }
 import ./props { Prop }
@@ -62,7 +63,7 @@ pub fn Logbook.night_of(self, sleeper: Sleeper) -> Night {
     result.is_untouched()
   }
 
-  @nights.get(sleeper) else Night(sleeper)
+  @nights.get(sleeper) else Night(Staging(sleeper, 1))
 }
 
 pub fn Logbook.has_seen(self, sleeper: Sleeper, outcome: Outcome) -> Bool {
@@ -93,7 +94,7 @@ pub fn Logbook.haul(edit self, shown: Night, prop: Prop) {
   claim @night_of(sleeper).stage.leftovers == was.stage.leftovers
 
   if @night_of(shown.sleeper) != shown { fail OutOfDate {} }
-  @nights.get_or_insert(shown.sleeper, Night(shown.sleeper)).haul(prop)
+  @nights.get_or_insert(shown.sleeper, Night(Staging(shown.sleeper, 1))).haul(prop)
 }
 
 // Raises the curtain if it's down and lowers it if it's up, noting the morning if that has come.
@@ -127,7 +128,7 @@ pub fn Logbook.pull_curtain(edit self, shown: Night) {
   }
 
   if @night_of(shown.sleeper) != shown { fail OutOfDate {} }
-  edit tonight = @nights.get_or_insert(shown.sleeper, Night(shown.sleeper))
+  edit tonight = @nights.get_or_insert(shown.sleeper, Night(Staging(shown.sleeper, 1)))
   if tonight.phase == :changing { tonight.raise_curtain() } else { tonight.lower_curtain() }
   if tonight.phase == :awake {
     @mornings.add((shown.sleeper, morning.after(tonight).outcome))
@@ -140,5 +141,5 @@ pub fn Logbook.start_over(edit self, shown: Night) {
   claim if fails { identical(self, old self) } else { @night_of(shown.sleeper).is_untouched() }
 
   if @night_of(shown.sleeper) != shown { fail OutOfDate {} }
-  @nights[shown.sleeper] = Night(shown.sleeper)
+  @nights[shown.sleeper] = Night(Staging(shown.sleeper, 1))
 }

@@ -28,7 +28,7 @@ test "a save is refused if it files a night under the wrong sleeper" {
 test "salvaging leaves out a misfiled night, and keeps that of the sleeper whom it names" {
   misfiled = first_save.replace(`"sleeper":"juno"`, `"sleeper":"otto"`)
   book = salvage(misfiled) else panic("nothing was salvaged")
-  expect book.night_of(:juno) == Night(:juno)
+  expect book.night_of(:juno) == Night(Staging(:juno, 1))
   expect book.night_of(:otto) == json.decode<Logbook>(first_save).night_of(:otto)
 }
 
@@ -40,13 +40,14 @@ fn reload(edit book: Logbook) { book = json.decode<Logbook>(json.encode(book)) }
 
 test "a logbook that's saved after every step agrees with three plain games" (turns: List<Turn>) {
   var book = Logbook()
-  var games = Sleeper.all.map(sleeper => PlainGame(sleeper)), album = Set<(Sleeper, Outcome)>()
+  var games = Sleeper.all.map(sleeper => PlainGame(Staging(sleeper, 1)))
+  var album = Set<(Sleeper, Outcome)>()
   for turn in turns {
     sleeper = turn.sleeper
     edit game = games[Int(sleeper)]
     if turn.starts_over or game.scenes.size == 4 {
       book.start_over(book.night_of(sleeper))
-      game = PlainGame(sleeper)
+      game = PlainGame(Staging(sleeper, 1))
     }
 
     for prop in turn.hauls {

@@ -1,6 +1,7 @@
 // One night in one head: a scene change before each of four dreams, and then the morning.
 import json { Json }
 import ../story/sleepers { Sleeper }
+import ../story/stagings { Staging, StagingNumber }
 import ./casting { cast }
 import ./props { Prop }
 import ./roles { Role, convincing_score }
@@ -13,6 +14,7 @@ pub type Phase = changing | dreaming | awake
 // from that, so they can't disagree with it.
 pub type Night {
   pub readonly sleeper: Sleeper,
+  staging_number: StagingNumber = 1,
   pub readonly phase: Phase,
   pub readonly stage: Stage,
   pub readonly scenes: List<List<Prop>>,
@@ -32,19 +34,29 @@ pub type Night {
   // A dream that has played is final, and only the end of one gives the crew new moves.
   claim every method except [raise_curtain] { @scenes == old @scenes }
   claim every method except [haul, lower_curtain] { identical(@stage, old @stage) }
-  claim every method { @sleeper == old @sleeper }
+  claim every method {
+    @sleeper == old @sleeper and @staging_number == old @staging_number
+  }
 
 pub Night is Json
 
 pub spec fn Night.is_untouched(self) -> Bool {
-  @scenes.is_empty() and @stage.moved.is_empty() and @stage.props == @sleeper.script().leftovers
+  @scenes.is_empty() and @stage.moved.is_empty() and @stage.props == @staging().opening()
 }
 
-pub fn Night.new(sleeper: Sleeper) -> Night {
-  claim result.sleeper == sleeper and result.is_untouched()
+pub fn Night.new(staging: Staging) -> Night {
+  claim result.staging() == staging and result.is_untouched()
 
-  Night { sleeper, phase: :changing, stage: Stage(sleeper.script().leftovers), scenes: [] }
+  Night {
+    sleeper: staging.sleeper,
+    staging_number: staging.number,
+    phase: :changing,
+    stage: Stage(staging.opening()),
+    scenes: [],
+  }
 }
+
+pub fn Night.staging(self) -> Staging { Staging(@sleeper, @staging_number) }
 
 // Scenery can't be moved during a dream, or once the sleeper is awake.
 pub fn Night.haul(edit self, prop: Prop) {
@@ -94,9 +106,9 @@ pub fn Night.dream_index(self) -> Int {
 }
 
 pub fn Night.dream(self, index: Int) -> read Dream {
-  claim identical(result, @sleeper.script().dreams[index])
+  claim identical(result, @staging().dream(index))
 
-  @sleeper.script().dreams[index]
+  @staging().dream(index)
 }
 
 // What was onstage for a dream. For one that's still to come, it's what is there now.
@@ -107,7 +119,7 @@ pub fn Night.onstage_for(self, index: Int) -> [Prop] {
 pub fn Night.players(self, index: Int) -> List<Prop> {
   // The page only sees a cast through here, so this carries the claims of `cast` out to it.
   spec onstage = @scenes.get(index) else @stage.props
-  claim result == cast(@sleeper.script().dreams[index].roles, onstage, @sleeper)
+  claim result == cast(@staging().dream(index).roles, onstage, @sleeper)
 
   // Every dream, whether played or forecast, has a part for all that's onstage and nothing else.
   claim every prop: Prop { result.has(prop) == onstage.has(prop) }

@@ -1,7 +1,8 @@
+import ../plain_game { PlainGame, all_stagings }
 import ./helpers { play }
 
 test "nothing is stirred until the curtain rises" {
-  var night = Night(:nell)
+  var night = Night(Staging(:nell, 1))
   expect night.players(0) == [:wardrobe, :teapot]
   expect night.stirred().is_empty()
   night.raise_curtain()
@@ -22,7 +23,7 @@ test "a dream keeps its cast after the scenery has changed" {
 }
 
 test "a curtain that's pulled twice doesn't skip a dream or give more moves" {
-  var night = Night(:nell)
+  var night = Night(Staging(:nell, 1))
   night.haul(:moon)
   night.lower_curtain()
   expect night.stage.moves_left() == 2
@@ -49,4 +50,17 @@ test "a saved night is refused if a dream had more props than parts" {
   four = `"bicycle","candle","drum","moon"`
   expect is_readable(:changing, "[{four}]", "[[{four}],[{four}]]")
   expect not is_readable(:changing, "[{four}]", "[[{four},\"radio\"],[{four}]]")
+}
+
+test "every staging opens with its own scenery, and has the dreams in its own order" {
+  for staging in all_stagings {
+    (night, game) = (Night(staging), PlainGame(staging))
+    expect night.stage.props == game.onstage
+    for index in 0..4 { expect night.dream(index) == game.dream(index) }
+  }
+}
+
+test "memories are stirred in the staging's order" {
+  night = play(:nell, [[:wardrobe], [:teapot, :rowboat], [:candle], [:trumpet]], staging: 3)
+  expect night.stirred() == [:teapot, :rowboat, :overcoat, :trumpet]
 }

@@ -1,5 +1,5 @@
 // The prompter has read ahead, and can tell whether a breakthrough is still within reach.
-import ../story/sleepers { Sleeper }
+import ../story/stagings { Staging }
 import ./night { Night, stirred_by }
 import ./props { Prop }
 import ./script { dreams_a_night, marks }
@@ -24,7 +24,7 @@ fn scenes_within_reach(leftovers: u16) -> List<u16> {
 }
 
 type Search {
-  sleeper: Sleeper,
+  staging: Staging,
   dreads: u16,
   stirrings: Map<(Int, u16), u16> = Map(),
   dead_ends: Set<(Int, u16, u16)> = Set(),
@@ -32,8 +32,8 @@ type Search {
 
 fn Search.stirred(edit self, dream_index: Int, scene: u16) -> u16 {
   if @stirrings.get((dream_index, scene)) is some(known) { return known }
-  roles = @sleeper.script().dreams[dream_index].roles
-  stirred = bits_of(stirred_by(roles, props_in(scene), @sleeper))
+  roles = @staging.dream(dream_index).roles
+  stirred = bits_of(stirred_by(roles, props_in(scene), @staging.sleeper))
   @stirrings[(dream_index, scene)] = stirred
   stirred
 }
@@ -65,7 +65,7 @@ pub fn suggested_scene(night: Night) -> List<Prop>? {
   dreads = bits_of(Prop.all.filter(prop => sleeper.feeling(prop) == :dread))
   if (stirred & dreads) != 0 { return none }
 
-  var search = Search { sleeper, dreads }
+  var search = Search { staging: night.staging(), dreads }
   wanted = bits_of(sleeper.script().needs) & ~stirred
   current = bits_of(night.stage.props)
   choices = scenes_within_reach(bits_of(night.stage.leftovers))

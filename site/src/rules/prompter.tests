@@ -1,4 +1,6 @@
 import random
+import ../plain_game { all_stagings }
+import ../story/sleepers { Sleeper }
 import ./helpers { play }
 import ./morning
 
@@ -16,16 +18,16 @@ fn follow_prompter(edit night: Night) {
   }
 }
 
-test "following the prompter brings every sleeper to a breakthrough" {
-  for sleeper in Sleeper.all {
-    var night = Night(sleeper)
+test "following the prompter brings every staging to a breakthrough" {
+  for staging in all_stagings {
+    var night = Night(staging)
     follow_prompter(edit night)
     expect morning.after(night).outcome == :breakthrough
   }
 }
 
 test "the prompter keeps a scene that will do, and otherwise changes as little as it can" {
-  var night = Night(:nell)
+  var night = Night(Staging(:nell, 1))
   expect suggested_scene(night) == [:teapot]
   for prop in [Prop.wardrobe, :moon, :radio] { night.haul(prop) }
   expect suggested_scene(night) == [:moon, :radio, :teapot]
@@ -66,7 +68,8 @@ fn hopeful_scenes(night: Night) -> List<List<Prop>> {
 
 test "the prompter names the nearest hopeful scene, and gives up only if there's none" {
   set_time_limit(120s)
-  var night = Night(each(Sleeper.nell, Sleeper.otto, Sleeper.juno)), rng = random.new(each(0..8))
+  var night = Night(Staging(each(Sleeper.nell, Sleeper.otto, Sleeper.juno), 1))
+  var rng = random.new(each(0..8))
   while night.phase != :awake {
     hopeful = hopeful_scenes(night)
     var meddled = copy night

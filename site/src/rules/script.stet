@@ -25,7 +25,7 @@ pub type Backdrop =
 pub data Dream { title: Text, setting: Text, backdrop: Backdrop, roles: List<Role> }
   where roles.size == marks
 
-// `leftovers` are onstage when the night begins. `needs` are the props whose memories, all stirred
-// in one night, show the sleeper the way through their problem.
-pub data Script { leftovers: List<Prop>, needs: List<Prop>, dreams: List<Dream> }
-  where leftovers.size <= marks and needs.size > 0 and dreams.size == dreams_a_night
+// `needs` are the props whose memories, all stirred in one night, show the sleeper the way through
+// their problem.
+pub data Script { needs: List<Prop>, dreams: List<Dream> }
+  where needs.size > 0 and dreams.size == dreams_a_night

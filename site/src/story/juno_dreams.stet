@@ -3,7 +3,6 @@ import ../rules/roles { Role }
 import ../rules/script { Dream, Script }
 
 pub const tonight = Script {
-  leftovers: [:bicycle, :drum, :moon, :trumpet],
   needs: [:overcoat, :rowboat, :radio, :teapot, :wardrobe],
   dreams: [classroom, circus, sawdust, space],
 }

@@ -3,7 +3,6 @@ import ../rules/roles { Role }
 import ../rules/script { Dream, Script }
 
 pub const tonight = Script {
-  leftovers: [:teapot, :wardrobe],
   needs: [:teapot, :trumpet, :rowboat],
   dreams: [office, flood, pencils, bridge],
 }

@@ -3,7 +3,6 @@ import ../rules/roles { Role }
 import ../rules/script { Dream, Script }
 
 pub const tonight = Script {
-  leftovers: [:overcoat, :suitcase, :teapot],
   needs: [:bicycle, :candle, :lighthouse, :drum],
   dreams: [station, seabed, snow, cake],
 }

@@ -1,6 +1,7 @@
 // All of tonight's dreams at once, for planning ahead.
 import icons { Icon }
 import ../rules/night { Night }
+import ../rules/script { dreams_a_night }
 import ./cast_list { CastList }
 import ./sheet { Sheet }
 
@@ -13,9 +14,9 @@ pub view RunningOrder(night: Night) {
   if @is_open {
     <Sheet title="Tonight's running order" is_wide={true} on.close={@is_open = false}>
       <p>"The dreams to come are cast here as they would be if you moved nothing more."</p>
-      for index, dream in night.sleeper.script().dreams key index {
+      for index in 0..dreams_a_night {
         <h3 class="dream-title">
-          "Dream {index + 1}: {dream.title}"
+          "Dream {index + 1}: {night.dream(index).title}"
           if index < night.scenes.size { <span class="muted">" (played)"</span> }
         </h3>
         <CastList night={night} index={index}/>
