@@ -1,4 +1,4 @@
-// Stagehands of the Night. The address says whose head the player is in, so Back leaves it.
+// Stagehands of the Night. The address says which staging is being played, so Back leaves it.
 import router
 import widgets/dialog
 import widgets/toasts
@@ -6,6 +6,7 @@ import widgets/tooltips
 import ./game
 import ./rules/logbook { Logbook }
 import ./story/sleepers { Sleeper }
+import ./story/stagings { Staging, stagings_of }
 import ./views/how_to_play { HowToPlay }
 import ./views/lobby { Lobby }
 import ./views/morning_scene { MorningScene }
@@ -20,17 +21,21 @@ claim never uses Storage.set except [game.haul, game.pull_curtain, game.start_ov
 // A night that isn't finished is never thrown away without asking.
 claim before Logbook.start_over(_, shown) { dialog.confirm returned true or shown.phase == :awake }
 
+fn staging_named(sleeper: Str, number: Str) -> Staging? {
+  stagings_of(try Sleeper.from_name(sleeper)).first_where(staging => "{staging.number}" == number)
+}
+
 view Page() {
-  live sleeper = Sleeper.from_name(router.query("sleeper") else "")
+  live staging = staging_named(router.query("sleeper") else "", router.query("staging") else "1")
 
   <div class="dark house">
     <nav>
-      if @sleeper is not none { <a href="?">"Stagehands of the Night"</a> }
+      if @staging is not none { <a href="?">"Stagehands of the Night"</a> }
       <HowToPlay/>
     </nav>
     <main>
-      if @sleeper is some(sleeper) {
-        <InsideHead sleeper={sleeper} key={sleeper}/>
+      if @staging is some(staging) {
+        <InsideHead staging={staging} key={staging}/>
       } else {
         <Lobby/>
       }
@@ -41,9 +46,9 @@ view Page() {
   </div>
 }
 
-view InsideHead(sleeper: Sleeper) {
-  live night = game.book.night_of(sleeper)
+view InsideHead(staging: Staging) {
+  live night = game.book.night_of(staging)
 
-  <h1 class="sr-only">"{sleeper.label}'s night"</h1>
+  <h1 class="sr-only">"{staging.sleeper.label}'s night, staging {staging.number}"</h1>
   if @night.phase == :awake { <MorningScene night={@night}/> } else { <Theater night={@night}/> }
 }

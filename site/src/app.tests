@@ -1,6 +1,6 @@
 import test_tabs { BrowserTab, css, open_tab, wait }
 import ./art/theater_art { outline }
-import ./helpers { pull_curtain }
+import ./helpers { play, pull_curtain }
 
 with test_tabs
 
@@ -45,15 +45,6 @@ test "the cards and the stage follow the cast as props come and go" {
     == ["Too weak to stir anything.", "Stirs daring: The stolen solo", "No prop is left for it."]
   expect tab.count(css(".actor.onstage")) == 2
   expect is_drawn_at(tab, "teapot", 156) and is_drawn_at(tab, "trumpet", 372)
-}
-
-// Plays a dream after each list of hauls.
-fn play(tab: BrowserTab, changes: List<List<Text>>) {
-  for hauls in changes {
-    for label in hauls { tab.click("Haul the {label}") }
-    pull_curtain(tab)
-    pull_curtain(tab)
-  }
 }
 
 test "a dream tells what each prop did, and the memory or the flop that came of it" {

@@ -6,7 +6,7 @@ import widgets/toasts
 import ./rules/logbook { Logbook, OutOfDate }
 import ./rules/props { Prop }
 import ./rules/stage { Refusal }
-import ./story/sleepers { Sleeper }
+import ./story/stagings { Staging }
 
 live saved = storage.slot("stagehands", Logbook(), from_text: logbook.salvage)
 
@@ -25,8 +25,8 @@ task tell_of_damage {
   )
 }
 
-pub fn haul(sleeper: Sleeper, prop: Prop) {
-  shown = @book.night_of(sleeper)
+pub fn haul(staging: Staging, prop: Prop) {
+  shown = @book.night_of(staging)
   @saved.change(it => it.haul(shown, prop)) catch failure {
     match failure {
       Refusal(refusal) => toasts.show(explain(refusal), kind: :warning)
@@ -40,10 +40,10 @@ table explain(refusal: Refusal) -> Str {
   :no_room => "The stage holds four props. Haul one off first."
 }
 
-pub action pull_curtain(sleeper: Sleeper) {
+pub action pull_curtain(staging: Staging) {
   skip if running
 
-  shown = @book.night_of(sleeper)
+  shown = @book.night_of(staging)
   @saved.change(it => it.pull_curtain(shown)) catch OutOfDate(_) { catch_up() }
   await next_draw()
   Window.scroll_into_view("top-of-scene")
@@ -52,12 +52,12 @@ pub action pull_curtain(sleeper: Sleeper) {
   await sleep(600ms)
 }
 
-pub action start_over(sleeper: Sleeper) {
+pub action start_over(staging: Staging) {
   skip if running
 
   // The second half of a double click on the last curtain may land on the morning's button.
   if pull_curtain.running { return }
-  shown = @book.night_of(sleeper)
+  shown = @book.night_of(staging)
   if shown.phase == :awake or await dialog.confirm("Start this night over?", accept: "Start over") {
     @saved.change(it => it.start_over(shown)) catch OutOfDate(_) { catch_up() }
   }

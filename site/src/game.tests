@@ -1,5 +1,6 @@
 import test_tabs { BrowserTab, css, open_blank_tab, open_tab }
 import ./helpers
+import ./story/sleepers { Sleeper }
 
 with test_tabs
 

@@ -1,4 +1,4 @@
-// What's kept between visits: the night that each sleeper is in, and the mornings seen so far.
+// What's kept between visits: each staging's night, and the mornings seen so far.
 import json { Json }
 import ../story/sleepers { Sleeper }
 import ../story/stagings { Staging }
@@ -6,30 +6,45 @@ import ./morning { Outcome }
 import ./night { Night }
 import ./props { Prop }
 
-pub type Logbook { nights: Map<Sleeper, Night>, mornings: Set<(Sleeper, Outcome)> }
-  // The page hauls for the sleeper that a night names, so that has to be the one it's filed under.
-  claim every sleeper, night in @nights { night.sleeper == sleeper }
+pub type Logbook { nights: Map<Staging, Night>, mornings: Set<(Sleeper, Outcome)> }
+  // The page hauls for the staging that a night names, so that has to be the one it's filed under.
+  claim every staging, night in @nights { night.staging() == staging }
   // These also cover any method that's added later.
   claim every method except [haul, start_over] {
-    every sleeper: Sleeper {
-      @night_of(sleeper).stage.props == (old self).night_of(sleeper).stage.props
+    every staging: Staging {
+      @night_of(staging).stage.props == (old self).night_of(staging).stage.props
     }
   }
   claim every method except [pull_curtain] { @mornings == old @mornings }
 
-pub Logbook is Json
+pub Logbook is Json {
+  is_saved = true
+  version = 2
+
+  fn upgrade(take old: LogbookV1) -> Logbook {
+    var nights = Map<Staging, Night>()
+    for _, night in old.nights { nights[night.staging()] = night }
+    Logbook { nights, mornings: old.mornings }
+  }
+}
+
+// A save from before the stagings. Its nights give no staging, so they're read as the first.
+type LogbookV1 { nights: Map<Sleeper, Night>, mornings: Set<(Sleeper, Outcome)> }
+  claim every sleeper, night in @nights { night.sleeper == sleeper }
+
+pub LogbookV1 is Json
 
 // The night that the player was shown has since been changed, by another tab.
 pub data OutOfDate {}
 
-pub spec fn keeps_other_nights(was: Logbook, now: Logbook, sleeper: Sleeper) -> Bool {
-  every other: Sleeper {
-    other == sleeper or identical(now.nights.get(other), was.nights.get(other))
+pub spec fn keeps_other_nights(was: Logbook, now: Logbook, staging: Staging) -> Bool {
+  every other: Staging {
+    other == staging or identical(now.nights.get(other), was.nights.get(other))
   }
 }
 
 pub fn Logbook.new() -> Logbook {
-  claim every sleeper: Sleeper { result.night_of(sleeper).is_untouched() }
+  claim every staging: Staging { result.night_of(staging).is_untouched() }
   claim every sleeper: Sleeper {
     every outcome: Outcome { not result.has_seen(sleeper, outcome) }
   }
@@ -44,8 +59,8 @@ pub fn salvage(text: Str) -> Logbook? {
   save = json.parse(text) catch json.Error(_) { return none }
   var book = Logbook()
   for entry in save.at("nights").as_list() else json.no_items {
-    (sleeper, night) = json.try_decode<(Sleeper, Night)>(entry.json()) else continue
-    if night.sleeper == sleeper { book.nights[sleeper] = night }
+    (staging, night) = read_filed_night(entry.json()) else continue
+    if night.staging() == staging { book.nights[staging] = night }
   }
 
   for entry in save.at("mornings").as_list() else json.no_items {
@@ -55,15 +70,24 @@ pub fn salvage(text: Str) -> Logbook? {
   book
 }
 
-pub fn Logbook.night_of(self, sleeper: Sleeper) -> Night {
-  claim result.sleeper == sleeper
-  claim if @nights.get(sleeper) is some(kept) {
+// A save from before the stagings files each night under its sleeper alone.
+fn read_filed_night(entry: Str) -> (Staging, Night)? {
+  if json.try_decode<(Sleeper, Night)>(entry) is some((sleeper, night)) {
+    return (Staging(sleeper, 1), night)
+  }
+
+  json.try_decode<(Staging, Night)>(entry)
+}
+
+pub fn Logbook.night_of(self, staging: Staging) -> Night {
+  claim result.staging() == staging
+  claim if @nights.get(staging) is some(kept) {
     identical(result, kept)
   } else {
     result.is_untouched()
   }
 
-  @nights.get(sleeper) else Night(Staging(sleeper, 1))
+  @nights.get(staging) else Night(staging)
 }
 
 pub fn Logbook.has_seen(self, sleeper: Sleeper, outcome: Outcome) -> Bool {
@@ -77,39 +101,39 @@ pub fn Logbook.mornings_seen(self, sleeper: Sleeper) -> Int {
 // Each change is given the night that the player was shown, and is refused if that's not the one
 // in the logbook, since they didn't mean it for any other.
 pub fn Logbook.haul(edit self, shown: Night, prop: Prop) {
-  spec sleeper = shown.sleeper
-  spec was = old @night_of(sleeper)
-  claim keeps_other_nights(old self, self, sleeper)
+  spec staging = shown.staging()
+  spec was = old @night_of(staging)
+  claim keeps_other_nights(old self, self, staging)
   claim fails == (was != shown or (was.phase == :changing and not was.stage.can_haul(prop)))
-  claim if fails or was.phase != :changing { identical(@night_of(sleeper), was) }
+  claim if fails or was.phase != :changing { identical(@night_of(staging), was) }
 
   // The prop that's hauled moves, and no other does.
   claim if succeeds and was.phase == :changing {
     every other: Prop {
-      (@night_of(sleeper).stage.props.has(other) != was.stage.props.has(other)) == (other == prop)
+      (@night_of(staging).stage.props.has(other) != was.stage.props.has(other)) == (other == prop)
     }
   }
 
-  claim @night_of(sleeper).phase == was.phase and @night_of(sleeper).scenes == was.scenes
-  claim @night_of(sleeper).stage.leftovers == was.stage.leftovers
+  claim @night_of(staging).phase == was.phase and @night_of(staging).scenes == was.scenes
+  claim @night_of(staging).stage.leftovers == was.stage.leftovers
 
-  if @night_of(shown.sleeper) != shown { fail OutOfDate {} }
-  @nights.get_or_insert(shown.sleeper, Night(Staging(shown.sleeper, 1))).haul(prop)
+  if @night_of(shown.staging()) != shown { fail OutOfDate {} }
+  @nights.get_or_insert(shown.staging(), Night(shown.staging())).haul(prop)
 }
 
 // Raises the curtain if it's down and lowers it if it's up, noting the morning if that has come.
 pub fn Logbook.pull_curtain(edit self, shown: Night) {
-  spec sleeper = shown.sleeper
-  spec was = old @night_of(sleeper)
-  claim keeps_other_nights(old self, self, sleeper)
+  spec staging = shown.staging()
+  spec was = old @night_of(staging)
+  claim keeps_other_nights(old self, self, staging)
   claim fails == (was != shown)
   claim if fails { identical(self, old self) }
   claim if succeeds {
-    (@night_of(sleeper).phase == :dreaming) == (was.phase == :changing)
+    (@night_of(staging).phase == :dreaming) == (was.phase == :changing)
   }
 
   // No dream is played with scenery that the player didn't see.
-  claim @night_of(sleeper).scenes
+  claim @night_of(staging).scenes
     == if succeeds and shown.phase == :changing {
       was.scenes + [shown.stage.props]
     } else {
@@ -120,15 +144,15 @@ pub fn Logbook.pull_curtain(edit self, shown: Night) {
   claim every whose: Sleeper {
     every outcome: Outcome {
       is_todays = succeeds
-        and whose == sleeper
-        and @night_of(sleeper).phase == :awake
-        and outcome == morning.after(@night_of(sleeper)).outcome
+        and whose == shown.sleeper
+        and @night_of(staging).phase == :awake
+        and outcome == morning.after(@night_of(staging)).outcome
       @has_seen(whose, outcome) == ((old self).has_seen(whose, outcome) or is_todays)
     }
   }
 
-  if @night_of(shown.sleeper) != shown { fail OutOfDate {} }
-  edit tonight = @nights.get_or_insert(shown.sleeper, Night(Staging(shown.sleeper, 1)))
+  if @night_of(shown.staging()) != shown { fail OutOfDate {} }
+  edit tonight = @nights.get_or_insert(shown.staging(), Night(shown.staging()))
   if tonight.phase == :changing { tonight.raise_curtain() } else { tonight.lower_curtain() }
   if tonight.phase == :awake {
     @mornings.add((shown.sleeper, morning.after(tonight).outcome))
@@ -136,10 +160,10 @@ pub fn Logbook.pull_curtain(edit self, shown: Night) {
 }
 
 pub fn Logbook.start_over(edit self, shown: Night) {
-  claim keeps_other_nights(old self, self, shown.sleeper)
-  claim fails == ((old self).night_of(shown.sleeper) != shown)
-  claim if fails { identical(self, old self) } else { @night_of(shown.sleeper).is_untouched() }
+  claim keeps_other_nights(old self, self, shown.staging())
+  claim fails == ((old self).night_of(shown.staging()) != shown)
+  claim if fails { identical(self, old self) } else { @night_of(shown.staging()).is_untouched() }
 
-  if @night_of(shown.sleeper) != shown { fail OutOfDate {} }
-  @nights[shown.sleeper] = Night(Staging(shown.sleeper, 1))
+  if @night_of(shown.staging()) != shown { fail OutOfDate {} }
+  @nights[shown.staging()] = Night(shown.staging())
 }

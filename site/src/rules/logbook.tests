@@ -1,4 +1,4 @@
-import ../plain_game { PlainGame }
+import ../plain_game { PlainGame, all_stagings }
 
 // The first release wrote this, with a night in each phase. Claims on the saved types are tested as
 // a save is read, so one that's too strict would lose a player's nights.
@@ -15,8 +15,9 @@ const first_save = `{"nights":[["nell",{"sleeper":"nell","phase":"awake",`
 
 test "a save from the first release can still be read" {
   book = json.decode<Logbook>(first_save)
-  expect Sleeper.all.map(sleeper => book.night_of(sleeper).phase) == [:awake, :dreaming, :changing]
-  expect book.night_of(:juno).stage.props == [:drum, :trumpet, :bicycle, :radio]
+  expect Sleeper.all.map(sleeper => book.night_of(Staging(sleeper, 1)).phase)
+    == [:awake, :dreaming, :changing]
+  expect book.night_of(Staging(:juno, 1)).stage.props == [:drum, :trumpet, :bicycle, :radio]
   expect book.has_seen(:nell, :led_by(:comfort))
 }
 
@@ -28,38 +29,50 @@ test "a save is refused if it files a night under the wrong sleeper" {
 test "salvaging leaves out a misfiled night, and keeps that of the sleeper whom it names" {
   misfiled = first_save.replace(`"sleeper":"juno"`, `"sleeper":"otto"`)
   book = salvage(misfiled) else panic("nothing was salvaged")
-  expect book.night_of(:juno) == Night(Staging(:juno, 1))
-  expect book.night_of(:otto) == json.decode<Logbook>(first_save).night_of(:otto)
+  expect book.night_of(Staging(:juno, 1)) == Night(Staging(:juno, 1))
+  expect book.night_of(Staging(:otto, 1))
+    == json.decode<Logbook>(first_save).night_of(Staging(:otto, 1))
 }
 
-// A turn in one head: perhaps a fresh start, then some hauls, and then some dreams.
+test "salvaging leaves out a night that's filed under another of its sleeper's stagings" {
+  var book = Logbook()
+  (first, third) = (Staging(:nell, 1), Staging(:nell, 3))
+  for staging in [first, third] { book.haul(book.night_of(staging), :moon) }
+  misfiled = json.encode(book).replace(`"staging_number":3,`, each("", `"staging_number":1,`))
+  kept = salvage(misfiled) else panic("nothing was salvaged")
+  expect kept.night_of(first) == book.night_of(first) and kept.night_of(third) == Night(third)
+}
+
+// A turn in one staging: perhaps a fresh start, then some hauls, and then some dreams.
 type DreamCount = Int where 0 <= it <= 4
-data Turn { sleeper: Sleeper, starts_over: Bool, hauls: List<Prop>, dreams: DreamCount }
+data Turn { staging: Staging, starts_over: Bool, hauls: List<Prop>, dreams: DreamCount }
 
 fn reload(edit book: Logbook) { book = json.decode<Logbook>(json.encode(book)) }
 
-test "a logbook that's saved after every step agrees with three plain games" (turns: List<Turn>) {
+test "a logbook that's saved after every step agrees with eighteen plain games" (
+  turns: List<Turn>,
+) {
   var book = Logbook()
-  var games = Sleeper.all.map(sleeper => PlainGame(Staging(sleeper, 1)))
+  var games = all_stagings.map(staging => PlainGame(staging))
   var album = Set<(Sleeper, Outcome)>()
   for turn in turns {
-    sleeper = turn.sleeper
-    edit game = games[Int(sleeper)]
+    staging = turn.staging
+    edit game = games[all_stagings.find(staging) else panic("no such staging")]
     if turn.starts_over or game.scenes.size == 4 {
-      book.start_over(book.night_of(sleeper))
-      game = PlainGame(Staging(sleeper, 1))
+      book.start_over(book.night_of(staging))
+      game = PlainGame(staging)
     }
 
     for prop in turn.hauls {
       // A refusal is fair only if the plain game leaves the prop alone too.
-      book.haul(book.night_of(sleeper), prop) catch _ {}
+      book.haul(book.night_of(staging), prop) catch _ {}
       reload(edit book)
       game.haul(prop)
     }
 
     for _ in 0..min(turn.dreams, 4 - game.scenes.size) {
       for _ in 0..2 {
-        book.pull_curtain(book.night_of(sleeper))
+        book.pull_curtain(book.night_of(staging))
         reload(edit book)
       }
 
@@ -67,16 +80,16 @@ test "a logbook that's saved after every step agrees with three plain games" (tu
     }
 
     if game.scenes.size == 4 {
-      expect morning.after(book.night_of(sleeper)) == game.wake()
-      album.add((sleeper, game.wake().outcome))
+      expect morning.after(book.night_of(staging)) == game.wake()
+      album.add((staging.sleeper, game.wake().outcome))
     }
 
-    for plain in games { expect_same(book, plain, album) }
+    for at, plain in games { expect_same(book, all_stagings[at], plain, album) }
   }
 }
 
-fn expect_same(book: Logbook, game: PlainGame, album: Set<(Sleeper, Outcome)>) {
-  night = book.night_of(game.sleeper)
+fn expect_same(book: Logbook, staging: Staging, game: PlainGame, album: Set<(Sleeper, Outcome)>) {
+  night = book.night_of(staging)
   expect Set.of(night.stage.props) == Set.of(game.onstage)
   expect night.stage.moves_left() == 3 - game.moves_for(game.onstage)
   expect night.stirred() == game.stirred

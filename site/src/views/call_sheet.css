@@ -1,6 +1,7 @@
 .call-sheet { display: grid; gap: .45rem; padding: .75rem; border-radius: .75rem; background: var(--card) }
 header { display: flex; align-items: center; gap: .6rem; font-size: .85rem; line-height: 1.2 }
 header :global(.portrait) { width: 4rem }
+.staging { align-self: start; margin-left: auto; white-space: nowrap }
 h2 { font-size: 1.5rem }
 .problem { font: 1.08rem/1.25 var(--font-heading) }
 h3 { margin-top: .25rem }

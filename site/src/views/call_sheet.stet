@@ -19,6 +19,7 @@ pub view CallSheet(night: Night) {
         <h2>{@sleeper.label}</h2>
         <p class="muted">{@sleeper.about}</p>
       </div>
+      <p class="eyebrow staging">"Staging {night.staging().number}"</p>
     </header>
     <p class="problem">{@sleeper.problem()}</p>
     <h3 class="eyebrow">"★ For a breakthrough, stir"</h3>

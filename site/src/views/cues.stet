@@ -25,7 +25,7 @@ pub view Cues(night: Night) {
         "Quiet, please"
       }
     </p>
-    <button class="primary" id="curtain" on.click={game.pull_curtain(night.sleeper)}>
+    <button class="primary" id="curtain" on.click={game.pull_curtain(night.staging())}>
       {next_cue(night)}
     </button>
   </div>

@@ -5,6 +5,7 @@ import ../game
 import ../rules/morning { outcomes }
 import ../rules/night { Night }
 import ../story/sleepers { Sleeper }
+import ../story/stagings { Staging }
 
 pub view Lobby() {
   <div class="lobby">
@@ -48,7 +49,7 @@ view SleeperCard(sleeper: Sleeper) {
       " · {game.book.mornings_seen(sleeper)} of {outcomes.size} mornings seen"
     </p>
     <a class="button" class.primary={@is_suggested} href="?sleeper={sleeper.name}">
-      {invitation(game.book.night_of(sleeper))}
+      {invitation(game.book.night_of(Staging(sleeper, 1)))}
     </a>
   </li>
 }

@@ -16,7 +16,7 @@ pub view MorningScene(night: Night) {
   <article class="morning">
     <div id="top-of-scene"><Bedroom sleeper={@sleeper} today={@today}/></div>
     <div class="telling">
-      <p class="eyebrow">"{@sleeper.label}'s morning"</p>
+      <p class="eyebrow">"{@sleeper.label}'s morning · Staging {night.staging().number}"</p>
       <h2 tabindex="-1" autofocus>{@told.title}</h2>
       <ul class="bare echoes">
         for prop in @today.cited {
@@ -31,7 +31,7 @@ pub view MorningScene(night: Night) {
       <p class="report">{report(night, @today.outcome)}</p>
       <div class="row">
         <a class="button primary" href="?">"Choose another sleeper"</a>
-        <button on.click={game.start_over(night.sleeper)}>"Play this night again"</button>
+        <button on.click={game.start_over(night.staging())}>"Play this night again"</button>
       </div>
     </div>
     <Album sleeper={@sleeper} current={@today.outcome}/>

@@ -77,7 +77,7 @@ view Actor(night: Night, prop: Prop, position: Size?) {
     class.onstage={position is not none}
     data-prop={prop.name}
     style.translate="{@x}px {floor_y}px"
-    on.click={if position is not none { game.haul(night.sleeper, prop) }}
+    on.click={if position is not none { game.haul(night.staging(), prop) }}
   >
     <g transform="scale({magnification(prop.scale)})">
       <ellipse rx="42" ry="4" fill="#241a38" opacity=".4"/>

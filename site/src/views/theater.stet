@@ -43,7 +43,7 @@ pub view Theater(night: Night) {
     <div class="aids">
       <RunningOrder night={night}/>
       if night.phase == :changing { <PromptBox night={night}/> }
-      <button class="ghost" on.click={game.start_over(night.sleeper)}>
+      <button class="ghost" on.click={game.start_over(night.staging())}>
         "Start the night over"
       </button>
     </div>

@@ -27,7 +27,7 @@ view Tile(night: Night, prop: Prop) {
     aria-label="Haul the {prop.name} {@direction}"
     aria-describedby="traits-{prop.name}"
     data-tip={night.sleeper.memory(prop).title}
-    on.click={game.haul(night.sleeper, prop)}
+    on.click={game.haul(night.staging(), prop)}
   >
     <PropIcon prop={prop}/>
     if night.sleeper.script().needs.has(prop) and not night.stirred().has(prop) {
