@@ -35,6 +35,7 @@ pub data PlainGame {
   sleeper: Sleeper,
   order: List<Int>,
   opening: List<Prop>,
+  jammed: Prop?,
   onstage: List<Prop>,
   scenes: List<List<Prop>> = [],
   stirred: List<Prop> = [],
@@ -45,7 +46,8 @@ pub fn PlainGame.new(staging: Staging) -> PlainGame {
   order = setup.bytes[..4].map(digit => Int(digit - '1'))
   opening =
     setup[6..].split_text(", ").list().map(name => Prop.from_name(name) else panic("no such prop"))
-  PlainGame { sleeper: staging.sleeper, order, opening, onstage: opening }
+  jammed = if staging.number >= 2 { opening.first() } else { none }
+  PlainGame { sleeper: staging.sleeper, order, opening, jammed, onstage: opening }
 }
 
 pub fn PlainGame.dream(self, at: Int) -> read Dream { @sleeper.script().dreams[@order[at]] }
@@ -62,7 +64,7 @@ pub fn PlainGame.moves_for(self, scene: [Prop]) -> Int {
 
 pub fn PlainGame.haul(edit self, prop: Prop) {
   scene = Prop.all.filter(other => @onstage.has(other) != (other == prop))
-  if scene.size <= 4 and @moves_for(scene) <= 3 { @onstage = scene }
+  if @jammed != prop and scene.size <= 4 and @moves_for(scene) <= 3 { @onstage = scene }
 }
 
 // The points for size, shape and association.

@@ -12,12 +12,18 @@ import ./story/stagings { Staging }
 with test_tabs
 
 fn expect_stage(tab: BrowserTab, game: PlainGame, dream: Int) {
-  parts = game.cast(dream).map(((role, prop)) => "the {prop.name} as {role.title}")
+  parts = game.cast(dream).map(
+    ((
+      role,
+      prop,
+    )) => "the {if game.jammed == prop { "jammed " } else { "" }}{prop.name} as {role.title}"
+  )
   label = if parts.is_empty() { "An empty stage" } else { "The stage, with {parts.join(", ")}" }
   expect tab.attribute(css(".scene"), "aria-label") == label
   expect tab.count(css(".actor.onstage")) == game.onstage.size
   for prop in game.onstage {
     expect tab.count(css(".actor.onstage [data-art={prop.name}]")) == 1
+    expect tab.count(css("[data-prop={prop.name}] .clamp")) == Int(game.jammed == prop)
   }
 }
 
@@ -132,14 +138,19 @@ fn expect_morning(tab: BrowserTab, game: PlainGame) {
 }
 
 fn haul(tab: BrowserTab, edit game: PlainGame, prop: Prop) {
-  tab.click("Haul the {prop.name} {if game.onstage.has(prop) { "off" } else { "on" }}")
+  if game.jammed == prop {
+    tab.click("The {prop.name} is jammed")
+  } else {
+    tab.click("Haul the {prop.name} {if game.onstage.has(prop) { "off" } else { "on" }}")
+  }
+
   game.haul(prop)
 }
 
 // Plays a dream after trying each list of hauls, and opens the match of the role at `inspected`.
-fn play_night(sleeper: Sleeper, changes: List<List<Prop>>, inspected: Int) {
-  tab = open_tab("/?sleeper={sleeper.name}")
-  var game = PlainGame(Staging(sleeper, 1))
+fn play_night(staging: Staging, changes: List<List<Prop>>, inspected: Int) {
+  tab = open_tab("/?sleeper={staging.sleeper.name}&staging={staging.number}")
+  var game = PlainGame(staging)
   for dream, hauls in changes {
     for prop in hauls { haul(tab, edit game, prop) }
     expect_change(tab, game, dream)
@@ -167,13 +178,13 @@ fn play_night(sleeper: Sleeper, changes: List<List<Prop>>, inspected: Int) {
 }
 
 // A night takes seconds on the page, so these are seeded and not generated. Six hauls a change are
-// enough to fill the stage, and to be refused.
+// enough to fill the stage, and to be refused. Six are of first stagings, and five of the others.
 test "every screen of a careless night agrees with the plain game" {
   set_time_limit(120s)
-  seed = each(0..6)
+  seed = each(0..11)
   var rng = random.new(seed)
   changes = List.filled_by(4, _ => List.filled_by(6, _ => Prop.all[rng.below(Prop.all.size)]))
-  play_night(Sleeper.all[seed % 3], changes, seed % 4)
+  play_night(Staging(Sleeper.all[seed % 3], max(1, seed - 4)), changes, seed % 4)
 }
 
 // Plays a dream after each list of hauls, and returns the morning's title and the sleeper's look.

@@ -56,3 +56,20 @@ pub table outline(shape: Shape) -> Str {
   :boxy  => "M-45 0V-88H45V0z"
   :long  => "M-32 0a20 20 0 0 1 0-40H32a20 20 0 0 1 0 40z"
 }
+
+// What holds a jammed prop to the boards.
+pub view Clamp() {
+  <g class="inked clamp">
+    for side in [-1, 1] {
+      <g transform="scale({side} 1)">
+        <path d="M48 0L84 12" fill="none" stroke-width="9"/>
+        <path d="M48 0L84 12" fill="none" stroke="#cfc8e2" stroke-width="5" stroke-dasharray="4 7"/>
+        <circle cx="86" cy="13" r="7" fill="#8c81bb"/>
+      </g>
+    }
+    <rect x="-56" y="-8" width="112" height="28" rx="4" fill="#f5c95c"/>
+    <text y="14" fill="#241a38" stroke="none" font-size="21" font-weight="800" text-anchor="middle">
+      "JAMMED"
+    </text>
+  </g>
+}

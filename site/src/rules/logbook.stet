@@ -104,7 +104,7 @@ pub fn Logbook.haul(edit self, shown: Night, prop: Prop) {
   spec staging = shown.staging()
   spec was = old @night_of(staging)
   claim keeps_other_nights(old self, self, staging)
-  claim fails == (was != shown or (was.phase == :changing and not was.stage.can_haul(prop)))
+  claim fails == (was != shown or (was.phase == :changing and not was.can_haul(prop)))
   claim if fails or was.phase != :changing { identical(@night_of(staging), was) }
 
   // The prop that's hauled moves, and no other does.

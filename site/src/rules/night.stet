@@ -6,7 +6,7 @@ import ./casting { cast }
 import ./props { Prop }
 import ./roles { Role, convincing_score }
 import ./script { Dream, dreams_a_night, marks }
-import ./stage { Stage, moves_a_change }
+import ./stage { Refusal, Stage, moves_a_change }
 
 pub type Phase = changing | dreaming | awake
 
@@ -28,6 +28,12 @@ pub type Night {
   // A dream is played with what's onstage, and the next change begins with what that dream left.
   claim if @scenes.last() is some(scene) {
     scene == if @phase == :changing { @stage.leftovers } else { @stage.props }
+  }
+  // The jammed prop is onstage now, and has been in every dream.
+  claim if Staging(@sleeper, @staging_number).jammed() is some(jammed) {
+    @stage.props.has(jammed)
+      and @stage.leftovers.has(jammed)
+      and every scene in @scenes { scene.has(jammed) }
   }
   // Only a haul changes what's onstage. This also covers any method that's added later.
   claim every method except [haul] { @stage.props == old @stage.props }
@@ -58,6 +64,17 @@ pub fn Night.new(staging: Staging) -> Night {
 
 pub fn Night.staging(self) -> Staging { Staging(@sleeper, @staging_number) }
 
+pub spec fn Night.can_haul(self, prop: Prop) -> Bool {
+  @staging().jammed() != prop and @stage.can_haul(prop)
+}
+
+// Why a prop can't be hauled in this change, if it can't.
+pub fn Night.refusal(self, prop: Prop) -> Refusal? {
+  claim (result is none) == @can_haul(prop)
+
+  if @staging().jammed() == prop { :jammed } else { @stage.refusal(prop) }
+}
+
 // Scenery can't be moved during a dream, or once the sleeper is awake.
 pub fn Night.haul(edit self, prop: Prop) {
   claim if fails or old @phase != :changing { identical(self, old self) }
@@ -68,11 +85,16 @@ pub fn Night.haul(edit self, prop: Prop) {
   claim @scenes == old @scenes and @stage.leftovers == old @stage.leftovers
   claim @phase == old @phase
 
-  // During a change, the prop does move, unless there's no time or no room.
-  claim fails == old (@phase == :changing and not @stage.can_haul(prop))
+  // During a change, the prop does move, unless it's jammed or there's no time or no room.
+  claim fails == old (@phase == :changing and not @can_haul(prop))
   claim if succeeds and @phase == :changing { @stage.props.has(prop) != old @stage.props.has(prop) }
 
-  if @phase == :changing { @stage.haul(prop) }
+  // The jam is the reason for the jammed prop, even with no moves left, and for no other.
+  claim (fails :jammed) == (@phase == :changing and @staging().jammed() == prop)
+
+  if @phase != :changing { return }
+  if @refusal(prop) is some(reason) { fail reason }
+  @stage.haul(prop)
 }
 
 pub fn Night.raise_curtain(edit self) {

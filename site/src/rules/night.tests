@@ -64,3 +64,12 @@ test "memories are stirred in the staging's order" {
   night = play(:nell, [[:wardrobe], [:teapot, :rowboat], [:candle], [:trumpet]], staging: 3)
   expect night.stirred() == [:teapot, :rowboat, :overcoat, :trumpet]
 }
+
+test "a saved night is refused if its jammed prop is missing, or was from any dream" {
+  saved = json.encode(play(:nell, [[:wardrobe], [:candle]], staging: 3))
+  expect json.try_decode<Night>(saved) is not none
+  expect json.try_decode<Night>(saved.replace(`["overcoat","candle"]`, `["candle"]`)) is none
+  expect json.try_decode<Night>(saved.replace(`["overcoat"]`, "[]")) is none
+  unplayed = json.encode(Night(Staging(:nell, 3)))
+  expect json.try_decode<Night>(unplayed.replace(`"overcoat",`, "")) is none
+}

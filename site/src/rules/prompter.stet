@@ -19,15 +19,25 @@ const possible_scenes =
 
 fn moves_between(from: u16, to: u16) -> Int { (from ^ to).count_ones() }
 
-fn scenes_within_reach(leftovers: u16) -> List<u16> {
-  possible_scenes.filter(scene => moves_between(leftovers, scene) <= moves_a_change)
-}
-
 type Search {
   staging: Staging,
   dreads: u16,
+  scenes: List<u16>,
   stirrings: Map<(Int, u16), u16> = Map(),
   dead_ends: Set<(Int, u16, u16)> = Set(),
+}
+
+fn Search.new(staging: Staging) -> Search {
+  jam = bits_of(Prop.all.filter(prop => staging.jammed() == prop))
+  Search {
+    staging,
+    dreads: bits_of(Prop.all.filter(prop => staging.sleeper.feeling(prop) == :dread)),
+    scenes: possible_scenes.filter(scene => (scene & jam) == jam),
+  }
+}
+
+fn Search.scenes_within_reach(self, leftovers: u16) -> List<u16> {
+  @scenes.filter(scene => moves_between(leftovers, scene) <= moves_a_change)
 }
 
 fn Search.stirred(edit self, dream_index: Int, scene: u16) -> u16 {
@@ -47,7 +57,7 @@ fn Search.can_succeed(edit self, dream_index: Int, scene: u16, wanted: u16) -> B
   if dream_index + 1 == dreams_a_night { return still_wanted == 0 }
   if @dead_ends.has((dream_index, scene, still_wanted)) { return false }
 
-  for next in scenes_within_reach(scene) {
+  for next in @scenes_within_reach(scene) {
     if @can_succeed(dream_index + 1, next, still_wanted) { return true }
   }
 
@@ -60,15 +70,13 @@ fn Search.can_succeed(edit self, dream_index: Int, scene: u16, wanted: u16) -> B
 pub fn suggested_scene(night: Night) -> List<Prop>? {
   require night.phase == :changing
 
-  sleeper = night.sleeper
+  var search = Search(night.staging())
   stirred = bits_of(night.stirred())
-  dreads = bits_of(Prop.all.filter(prop => sleeper.feeling(prop) == :dread))
-  if (stirred & dreads) != 0 { return none }
+  if (stirred & search.dreads) != 0 { return none }
 
-  var search = Search { staging: night.staging(), dreads }
-  wanted = bits_of(sleeper.script().needs) & ~stirred
+  wanted = bits_of(night.sleeper.script().needs) & ~stirred
   current = bits_of(night.stage.props)
-  choices = scenes_within_reach(bits_of(night.stage.leftovers))
+  choices = search.scenes_within_reach(bits_of(night.stage.leftovers))
   for scene in choices.sorted_by(choice => moves_between(current, choice)) {
     if search.can_succeed(night.dream_index(), scene, wanted) { return props_in(scene) }
   }

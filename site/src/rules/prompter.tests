@@ -59,6 +59,7 @@ fn hopeful_scenes(night: Night) -> List<List<Prop>> {
 
   scenes.filter(scene => {
     if hauls_between(night.stage.props, scene) > 3 { return false }
+    if night.staging().jammed() is some(jammed) and not scene.has(jammed) { return false }
     var later = copy night
     play_scene(edit later, scene)
     if later.phase == :awake { return morning.after(later).outcome == :breakthrough }
@@ -66,10 +67,8 @@ fn hopeful_scenes(night: Night) -> List<List<Prop>> {
   })
 }
 
-test "the prompter names the nearest hopeful scene, and gives up only if there's none" {
-  set_time_limit(120s)
-  var night = Night(Staging(each(Sleeper.nell, Sleeper.otto, Sleeper.juno), 1))
-  var rng = random.new(each(0..8))
+fn expect_sound_advice(staging: Staging, seed: Size) {
+  var night = Night(staging), rng = random.new(seed)
   while night.phase != :awake {
     hopeful = hopeful_scenes(night)
     var meddled = copy night
@@ -92,4 +91,15 @@ test "the prompter names the nearest hopeful scene, and gives up only if there's
       if is_careless { meddled.stage.props } else { hopeful[rng.below(hopeful.size)] },
     )
   }
+}
+
+test "the prompter names the nearest hopeful scene, and gives up only if there's none" {
+  set_time_limit(120s)
+  expect_sound_advice(Staging(each(Sleeper.nell, Sleeper.otto, Sleeper.juno), 1), each(0..8))
+}
+
+test "its advice is as sound in every staging, with that one's order and jam" {
+  set_time_limit(120s)
+  at = each(0..18)
+  expect_sound_advice(all_stagings[at], 8 + at)
 }

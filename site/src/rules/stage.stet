@@ -5,7 +5,8 @@ import ./script { marks }
 
 pub const moves_a_change = 3
 
-pub type Refusal = no_time | no_room
+// A stage knows nothing of the jam, so it's the night that refuses for that.
+pub type Refusal = jammed | no_time | no_room
 
 // `leftovers` were onstage when the change began, and `props` are there now. Only this file can
 // write them.

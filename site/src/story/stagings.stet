@@ -46,6 +46,11 @@ pub fn stagings_of(sleeper: Sleeper) -> List<Staging> {
 // What's onstage when the night begins.
 pub fn Staging.opening(self) -> List<Prop> { setup(@sleeper, @number).opening }
 
+// The prop that can't be hauled off. The first staging has none.
+pub fn Staging.jammed(self) -> Prop? {
+  if @number == 1 { none } else { @opening()[0] }
+}
+
 pub fn Staging.dream(self, index: Int) -> read Dream {
   @sleeper.script().dreams[setup(@sleeper, @number).order[index] - 1]
 }

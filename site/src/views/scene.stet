@@ -4,7 +4,7 @@ import ../art/backdrop_art { BackdropArt }
 import ../art/costume_art { Costumed }
 import ../art/people_art { Dreamer, Stagehand }
 import ../art/prop_art { PropArt }
-import ../art/theater_art { Boards, HouseCurtain, Proscenium, outline }
+import ../art/theater_art { Boards, Clamp, HouseCurtain, Proscenium, outline }
 import ../game
 import ../rules/night { Night }
 import ../rules/props { Prop, Scale }
@@ -34,7 +34,7 @@ pub view Scene(night: Night) {
     class="scene {night.phase.name}"
     viewBox="0 0 960 420"
     role="img"
-    aria-label={describe(@dream.roles, @players)}
+    aria-label={describe(@dream.roles, @players, night.staging().jammed())}
   >
     <g class="backdrop" key={@dream.backdrop}><BackdropArt backdrop={@dream.backdrop}/></g>
     <Boards/>
@@ -52,9 +52,13 @@ pub view Scene(night: Night) {
   </svg>
 }
 
-fn describe(roles: [Role], players: [Prop]) -> Text {
+fn describe(roles: [Role], players: [Prop], jammed: Prop?) -> Text {
   if players.is_empty() { return "An empty stage" }
-  parts = List.filled_by(players.size, at => "the {players[at].name} as {roles[at].title}")
+  parts = List.filled_by(players.size, at => {
+    article = if jammed == players[at] { "the jammed" } else { "the" }
+    "{article} {players[at].name} as {roles[at].title}"
+  })
+
   "The stage, with {parts.join(", ")}"
 }
 
@@ -91,6 +95,7 @@ view Actor(night: Night, prop: Prop, position: Size?) {
         <PropArt prop={prop}/>
       }
     </g>
+    if night.staging().jammed() == prop { <Clamp/> }
     if night.phase == :changing and night.stage.moved.has(prop) {
       half_width = magnification(prop.scale) * if prop.shape == :tall { 22.0 } else { 47.0 }
       <g transform="translate({-half_width - 22.0} 6)"><Stagehand is_pushing={true}/></g>

@@ -1,4 +1,5 @@
 // The shelves of props, grouped by what they mean to the sleeper.
+import icons { Icon }
 import ../art/prop_art { PropIcon }
 import ../game
 import ../rules/night { Night }
@@ -18,13 +19,15 @@ pub view Wings(night: Night) {
 
 view Tile(night: Night, prop: Prop) {
   live is_onstage = night.stage.props.has(prop)
+  live is_jammed = night.staging().jammed() == prop
   live direction = if @is_onstage { "off" } else { "on" }
 
   <button
     class="plain tile {prop.scale.name}-prop"
     class.onstage={@is_onstage}
-    class.stuck={night.stage.refusal(prop) is not none}
-    aria-label="Haul the {prop.name} {@direction}"
+    class.jammed={@is_jammed}
+    class.stuck={night.refusal(prop) is not none}
+    aria-label={if @is_jammed { "The {prop.name} is jammed" } else { "Haul the {prop.name} {@direction}" }}
     aria-describedby="traits-{prop.name}"
     data-tip={night.sleeper.memory(prop).title}
     on.click={game.haul(night.staging(), prop)}
@@ -35,7 +38,12 @@ view Tile(night: Night, prop: Prop) {
     }
     <b>{prop.label}</b>
     <small id="traits-{prop.name}">"{prop.scale.name} {prop.shape.name}"</small>
-    if whereabouts(@is_onstage, night.stage.moved.has(prop)) is some(words) { <em>{words}</em> }
+    if @is_jammed {
+      <em>"jammed"</em>
+      <span class="padlock"><Icon name={icons.lock}/></span>
+    } else if whereabouts(@is_onstage, night.stage.moved.has(prop)) is some(words) {
+      <em>{words}</em>
+    }
   </button>
 }
 
