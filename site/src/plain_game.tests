@@ -39,6 +39,7 @@ pub data PlainGame {
   onstage: List<Prop>,
   scenes: List<List<Prop>> = [],
   stirred: List<Prop> = [],
+  spent: List<Int> = [],
 }
 
 pub fn PlainGame.new(staging: Staging) -> PlainGame {
@@ -56,10 +57,13 @@ pub fn PlainGame.roles(self, dream: Int) -> [Role] { @dream(dream).roles }
 
 pub fn PlainGame.is_dread(self, prop: Prop) -> Bool { @sleeper.memory(prop).feeling == :dread }
 
+pub fn hauls_between(from: [Prop], to: [Prop]) -> Int {
+  from.count(prop => not to.has(prop)) + to.count(prop => not from.has(prop))
+}
+
 // How many moves it takes to set this scene, from what the last dream left.
 pub fn PlainGame.moves_for(self, scene: [Prop]) -> Int {
-  leftovers = @scenes.last() else @opening
-  Prop.all.count(prop => scene.has(prop) != leftovers.has(prop))
+  hauls_between(@scenes.last() else @opening, scene)
 }
 
 pub fn PlainGame.haul(edit self, prop: Prop) {
@@ -96,6 +100,7 @@ pub fn PlainGame.convincing(self, dream: Int) -> List<Prop> {
 }
 
 pub fn PlainGame.play_dream(edit self) {
+  @spent.push(@moves_for(@onstage))
   @scenes.push(@onstage)
   for prop in @convincing(@scenes.size - 1) {
     if not @stirred.has(prop) { @stirred.push(prop) }
@@ -116,4 +121,49 @@ pub fn PlainGame.wake(self) -> Morning {
   }
 
   today
+}
+
+pub fn every_scene() -> List<List<Prop>> {
+  var scenes: List<List<Prop>> = [[]]
+  for prop in Prop.all {
+    scenes += scenes.filter(scene => scene.size < 4).map(scene => scene + [prop])
+  }
+
+  scenes
+}
+
+// Each scene that a dream to come could have without stirring dread, and what it would stir.
+fn PlainGame.safe_scenes(self, dream: Int) -> List<(List<Prop>, List<Prop>)> {
+  every_scene()
+    .filter(scene => @jammed is none or scene.any(prop => @jammed == prop))
+    .map(scene => (scene, PlainGame { ..self, onstage: scene }.convincing(dream)))
+    .filter(((_, stirred)) => not stirred.any(prop => @is_dread(prop)))
+}
+
+pub data Route { moves: Int = 0, scenes: List<List<Prop>> = [] }
+
+// Tries every way to play the rest of the night. Of two that leave the same scenery and the same
+// memories still to stir, only the cheaper needs to be followed.
+pub fn PlainGame.cheapest_win(self) -> Route? {
+  if @stirred.any(prop => @is_dread(prop)) { return none }
+  needs = @sleeper.script().needs.filter(prop => not @stirred.has(prop))
+  var routes = Map<(List<Prop>, List<Prop>), Route>()
+  routes[(@scenes.last() else @opening, needs)] = Route {}
+  for dream in @scenes.size..4 {
+    var longer = Map<(List<Prop>, List<Prop>), Route>()
+    for (scene, stirred) in @safe_scenes(dream) {
+      for (leftovers, wanted), route in routes {
+        hauls = hauls_between(leftovers, scene)
+        if hauls > 3 { continue }
+        moves = route.moves + hauls
+        state = (scene, wanted.filter(prop => not stirred.has(prop)))
+        if longer.get(state) is some(rival) and rival.moves <= moves { continue }
+        longer[state] = Route { moves, scenes: route.scenes + [scene] }
+      }
+    }
+
+    routes = longer
+  }
+
+  routes.filter(((_, wanted), _) => wanted.is_empty()).values().min_by(route => route.moves)
 }

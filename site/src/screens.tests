@@ -20,6 +20,8 @@ fn expect_stage(tab: BrowserTab, game: PlainGame, dream: Int) {
   )
   label = if parts.is_empty() { "An empty stage" } else { "The stage, with {parts.join(", ")}" }
   expect tab.attribute(css(".scene"), "aria-label") == label
+  moves = game.spent.sum() + game.moves_for(game.onstage)
+  expect tab.texts(css(".running-total"))[0].starts_with("{moves} so far")
   expect tab.count(css(".actor.onstage")) == game.onstage.size
   for prop in game.onstage {
     expect tab.count(css(".actor.onstage [data-art={prop.name}]")) == 1

@@ -1,6 +1,6 @@
 // The stagings, as they're played on the page.
 import test_tabs { css, open_tab }
-import ./helpers { play }
+import ./helpers { play, pull_curtain }
 
 with test_tabs
 
@@ -76,4 +76,19 @@ test "the prompter follows the staging's order, and keeps its jammed prop" {
   for label in ["moon off", "teapot off"] { tab.click("Haul the {label}") }
   tab.click("Ask the prompter")
   expect tab.has_text(css(".whisper"), "Psst.") and tab.has_text(css(".whisper"), "the trumpet")
+}
+
+test "the running total counts the moves that stand, and neither one taken back nor a hint" {
+  tab = open_tab(nell_3)
+  expect tab.texts(css(".running-total")) == ["0 so far · par 5"]
+  for label in ["moon on", "moon off", "wardrobe off"] { tab.click("Haul the {label}") }
+  tab.click("Ask the prompter")
+  expect tab.texts(css(".running-total")) == ["1 so far · par 5"]
+  pull_curtain(tab)
+  expect tab.texts(css(".running-total")) == ["1 so far · par 5"]
+  pull_curtain(tab)
+
+  // Once the curtain has risen, hauling the wardrobe back is a move of its own.
+  tab.click("Haul the wardrobe on")
+  expect tab.texts(css(".running-total")) == ["2 so far · par 5"]
 }

@@ -14,3 +14,10 @@ pub fn play(sleeper: Sleeper, changes: List<List<Prop>>, staging: StagingNumber 
 
   night
 }
+
+pub fn play_scene(edit night: Night, scene: [Prop]) {
+  for prop in night.stage.props.filter(prop => not scene.has(prop)) { night.haul(prop) }
+  for prop in scene.filter(prop => not night.stage.props.has(prop)) { night.haul(prop) }
+  night.raise_curtain()
+  night.lower_curtain()
+}

@@ -92,6 +92,7 @@ fn expect_same(book: Logbook, staging: Staging, game: PlainGame, album: Set<(Sle
   night = book.night_of(staging)
   expect Set.of(night.stage.props) == Set.of(game.onstage)
   expect night.stage.moves_left() == 3 - game.moves_for(game.onstage)
+  expect night.moves() == game.spent.sum() + game.moves_for(game.onstage)
   expect night.stirred() == game.stirred
   expect book.mornings_seen(game.sleeper)
     == morning.outcomes.count(outcome => album.has((game.sleeper, outcome)))

@@ -10,8 +10,8 @@ import ./stage { Refusal, Stage, moves_a_change }
 
 pub type Phase = changing | dreaming | awake
 
-// `scenes` holds what was onstage for each dream that has begun. Casts and memories are worked out
-// from that, so they can't disagree with it.
+// `scenes` holds what was onstage for each dream that has begun. Casts, memories and moves are
+// worked out from that, so they can't disagree with it.
 pub type Night {
   pub readonly sleeper: Sleeper,
   staging_number: StagingNumber = 1,
@@ -102,6 +102,9 @@ pub fn Night.raise_curtain(edit self) {
   claim @scenes == if old @phase == :changing { old @scenes + [@stage.props] } else { old @scenes }
   claim @phase == if old @phase == :changing { :dreaming } else { old @phase }
 
+  // The curtain itself costs nothing, and refunds nothing.
+  claim @moves() == old @moves()
+
   if @phase != :changing { return }
   @scenes.push(@stage.props)
   @phase = :dreaming
@@ -113,6 +116,7 @@ pub fn Night.lower_curtain(edit self) {
   claim if old @phase != :dreaming { identical(self, old self) }
   claim if old @phase == :dreaming { @stage.moves_left() == moves_a_change }
   claim @phase != :dreaming
+  claim @moves() == old @moves()
 
   if @phase != :dreaming { return }
   @stage = Stage(@stage.props)
@@ -136,6 +140,28 @@ pub fn Night.dream(self, index: Int) -> read Dream {
 // What was onstage for a dream. For one that's still to come, it's what is there now.
 pub fn Night.onstage_for(self, index: Int) -> [Prop] {
   if index < @scenes.size { @scenes[index] } else { @stage.props }
+}
+
+// The moves that stood spent when the curtain rose on a dream, or that stand spent on it now.
+pub fn Night.moves_before(self, index: Int) -> Size {
+  // This is what the crew's three moves have gone down by. A save that's edited by hand may
+  // have other opening scenery, and is charged for that too.
+  claim if @phase == :changing
+      and index == @dream_index()
+      and (index > 0 or @stage.leftovers == @staging().opening()) {
+    result == 3 - @stage.moves_left()
+  }
+
+  leftovers: List<Prop> = if index == 0 { @staging().opening() } else { @onstage_for(index - 1) }
+  Prop.all.count(prop => @onstage_for(index).has(prop) != leftovers.has(prop))
+}
+
+// The night's moves so far.
+pub fn Night.moves(self) -> Size {
+  claim result == @moves_before(0) + @moves_before(1) + @moves_before(2) + @moves_before(3)
+  claim if @is_untouched() { result == 0 }
+
+  List.filled_by(dreams_a_night, index => @moves_before(index)).sum()
 }
 
 pub fn Night.players(self, index: Int) -> List<Prop> {

@@ -1,15 +1,8 @@
 import random
-import ../plain_game { all_stagings }
+import ../plain_game { all_stagings, every_scene, hauls_between }
 import ../story/sleepers { Sleeper }
-import ./helpers { play }
+import ./helpers { play, play_scene }
 import ./morning
-
-fn play_scene(edit night: Night, scene: [Prop]) {
-  for prop in night.stage.props.filter(prop => not scene.has(prop)) { night.haul(prop) }
-  for prop in scene.filter(prop => not night.stage.props.has(prop)) { night.haul(prop) }
-  night.raise_curtain()
-  night.lower_curtain()
-}
 
 fn follow_prompter(edit night: Night) {
   while night.phase != :awake {
@@ -45,19 +38,10 @@ test "the prompter rescues a careless start, which leaves no move to spare" {
   expect morning.after(night).outcome == :breakthrough
 }
 
-fn hauls_between(from: [Prop], to: [Prop]) -> Int {
-  Prop.all.count(prop => from.has(prop) != to.has(prop))
-}
-
 // Tries every scene that the crew could set, without the search's bits or its list of scenes. A
 // scene is hopeful if it brings the breakthrough, or the prompter still has advice after it.
 fn hopeful_scenes(night: Night) -> List<List<Prop>> {
-  var scenes: List<List<Prop>> = [[]]
-  for prop in Prop.all {
-    scenes += scenes.filter(scene => scene.size < 4).map(scene => scene + [prop])
-  }
-
-  scenes.filter(scene => {
+  every_scene().filter(scene => {
     if hauls_between(night.stage.props, scene) > 3 { return false }
     if night.staging().jammed() is some(jammed) and not scene.has(jammed) { return false }
     var later = copy night

@@ -54,3 +54,14 @@ pub fn Staging.jammed(self) -> Prop? {
 pub fn Staging.dream(self, index: Int) -> read Dream {
   @sleeper.script().dreams[setup(@sleeper, @number).order[index] - 1]
 }
+
+// Finding these takes too long for the lobby, so they're written down, and a test checks them
+// against every way to play.
+table pars(sleeper: Sleeper) -> List<Int> {
+  :nell => [3, 6, 5, 6, 6, 8]
+  :otto => [7, 6, 7, 8, 8, 8]
+  :juno => [10, 9, 10, 10, 11, 11]
+}
+
+// The fewest moves that bring a breakthrough.
+pub fn Staging.par(self) -> Int { pars(@sleeper)[@number - 1] }

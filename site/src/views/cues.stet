@@ -1,4 +1,4 @@
-// The moves that are left, and the button that works the curtain.
+// The moves that are left and spent, and the button that works the curtain.
 import ../art/people_art { Stagehand }
 import ../game
 import ../rules/night { Night }
@@ -18,13 +18,18 @@ pub view Cues(night: Night) {
         </g>
       }
     </svg>
-    <p class="moves" role="status">
-      if night.phase == :changing {
-        "{night.stage.moves_left().with_noun("move", "moves")} left"
-      } else {
-        "Quiet, please"
-      }
-    </p>
+    <div class="count" role="status">
+      <p class="moves">
+        if night.phase == :changing {
+          "{night.stage.moves_left().with_noun("move", "moves")} left"
+        } else {
+          "Quiet, please"
+        }
+      </p>
+      <p class="running-total">
+        <span>"{night.moves()} so far ·"</span> " " <span>"par {night.staging().par()}"</span>
+      </p>
+    </div>
     <button class="primary" id="curtain" on.click={game.pull_curtain(night.staging())}>
       {next_cue(night)}
     </button>
