@@ -36,7 +36,7 @@ pub fn haul(staging: Staging, prop: Prop) {
 }
 
 table explain(refusal: Refusal) -> Str {
-  :jammed => "That prop is jammed. It stays onstage all night."
+  :jammed  => "That prop is jammed. It stays onstage all night."
   :no_time => "No moves left. Haul something back, or raise the curtain."
   :no_room => "The stage holds four props. Haul one off first."
 }

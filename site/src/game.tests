@@ -1,5 +1,5 @@
-import test_tabs { BrowserTab, css, open_blank_tab, open_tab }
-import ./helpers
+import test_tabs { BrowserTab, css, open_tab }
+import ./helpers { damage_notice, lobby_with }
 import ./story/sleepers { Sleeper }
 
 with test_tabs
@@ -108,20 +108,11 @@ fn save_of(parts: [Text]) -> Text {
   `{"nights":[` + parts[..3].join(",") + `],"mornings":[` + parts[3..].join(",") + "]}"
 }
 
-fn lobby_with(text: Str) -> BrowserTab {
-  tab = open_blank_tab()
-  tab.store(:local, "stagehands", text)
-  tab.visit("/")
-  tab
-}
-
 // Whether the lobby shows each of those six parts.
 fn parts_kept(lobby: BrowserTab) -> List<Bool> {
   lobby.texts(css(".sleepers a")).map(link => link.starts_with("Go on"))
     + lobby.texts(css(".record")).map(record => record.contains("1 of 6"))
 }
-
-const damage_notice = "Your save is damaged. Whatever couldn't be read begins afresh."
 
 test "a sound save is read whole, with no notice" {
   tab = lobby_with(save_of(parts_of_a_save()))

@@ -1,4 +1,4 @@
-import test_tabs { BrowserTab, css, wait }
+import test_tabs { BrowserTab, css, open_blank_tab, wait }
 
 // The wait outlasts the pause that guards against a double click.
 pub fn pull_curtain(tab: BrowserTab) {
@@ -14,3 +14,12 @@ pub fn play(tab: BrowserTab, changes: List<List<Text>>) {
     pull_curtain(tab)
   }
 }
+
+pub fn lobby_with(save: Str) -> BrowserTab {
+  tab = open_blank_tab()
+  tab.store(:local, "stagehands", save)
+  tab.visit("/")
+  tab
+}
+
+pub const damage_notice = "Your save is damaged. Whatever couldn't be read begins afresh."

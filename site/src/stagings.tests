@@ -1,6 +1,6 @@
 // The stagings, as they're played on the page.
-import test_tabs { css, open_tab }
-import ./helpers { play, pull_curtain }
+import test_tabs { BrowserTab, css, open_tab }
+import ./helpers { damage_notice, lobby_with, play, pull_curtain }
 
 with test_tabs
 
@@ -91,4 +91,87 @@ test "the running total counts the moves that stand, and neither one taken back 
   // Once the curtain has risen, hauling the wardrobe back is a move of its own.
   tab.click("Haul the wardrobe on")
   expect tab.texts(css(".running-total")) == ["2 so far · par 5"]
+}
+
+// The morning's title, and then its moves, par and best.
+fn result_shown(tab: BrowserTab) -> Text { tab.texts(css(".morning h2, .score dd")).join(" | ") }
+
+const in_six: List<List<Text>> = [
+  ["moon on", "moon off", "wardrobe off"],
+  ["teapot on", "rowboat on"],
+  ["candle off"],
+  ["teapot off", "trumpet on"],
+]
+
+const in_five: List<List<Text>> = [
+  ["moon on", "moon off", "wardrobe off"],
+  ["teapot on", "rowboat on"],
+  ["candle off"],
+  ["trumpet on"],
+]
+
+test "a best is set by the first breakthrough, and changed only by one in fewer moves" {
+  tab = open_tab(nell_3)
+  play(tab, in_six)
+  expect result_shown(tab) == "Her name on the drawing | 6 | 5 | 6"
+  tab.click("Play this night again")
+  play(tab, in_five)
+  expect result_shown(tab) == "Her name on the drawing | 5 | 5 | 5 ★"
+  tab.click("Play this night again")
+  play(tab, in_six)
+  expect result_shown(tab) == "Her name on the drawing | 6 | 5 | 5 ★"
+  tab.click("Play this night again")
+  play(tab, [[], [], [], []])
+  tab.reload()
+  expect result_shown(tab) == "Next slide, please | 0 | 5 | 5 ★"
+  expect tab.count(css(".album .seen")) == 2
+}
+
+test "a lost night sets no best, and its morning offers the next staging" {
+  tab = open_tab("/?sleeper=otto&staging=3")
+  play(tab, [["moon off", "teapot off"], [], [], []])
+  expect result_shown(tab) == "A Tuesday | 2 | 7 | None yet"
+  tab.click("On to staging 4")
+  expect tab.address() == "/?sleeper=otto&staging=4" and tab.is_visible("The wardrobe is jammed")
+}
+
+test "Juno's last staging can be won in par, and offers no next one" {
+  tab = open_tab("/?sleeper=juno&staging=6")
+  play(tab, [["wardrobe off", "lighthouse off"], ["overcoat off", "bicycle on", "rowboat on"]])
+  play(tab, [
+    ["rowboat off", "radio on", "wardrobe on"],
+    ["radio off", "wardrobe off", "teapot on"],
+  ])
+  expect result_shown(tab) == "Hand up | 11 | 11 | 11 ★"
+  expect tab.texts(css(".morning a")) == ["Choose another sleeper"]
+}
+
+// The page wrote these two before it had stagings.
+const old_second_dream = `{"nights":[["nell",{"sleeper":"nell","phase":"dreaming",`
+  + `"stage":{"leftovers":["teapot","rowboat"],"props":["teapot","rowboat"],"moved":[]},`
+  + `"scenes":[["teapot","rowboat"],["teapot","rowboat"]]}]],"mornings":[]}`
+
+const old_breakthrough = `{"nights":[["nell",{"sleeper":"nell","phase":"awake",`
+  + `"stage":{"leftovers":["teapot","rowboat","trumpet"],"props":["teapot","rowboat","trumpet"],`
+  + `"moved":[]},"scenes":[["teapot","rowboat"],["teapot","rowboat"],`
+  + `["teapot","rowboat","trumpet"],["teapot","rowboat","trumpet"]]}]],`
+  + `"mornings":[["nell","breakthrough"]]}`
+
+test "a night from before the stagings goes on as the first, with the moves that it had taken" {
+  tab = lobby_with(old_second_dream)
+  tab.visit("/?sleeper=nell")
+  expect tab.is_visible("Staging 1") and tab.is_visible("Dream 2 of 4")
+  expect tab.is_visible("Change the scene") and not tab.is_visible(damage_notice)
+  expect tab.texts(css(".running-total")) == ["2 so far · par 3"]
+  pull_curtain(tab)
+  play(tab, [["trumpet on"], []])
+  tab.reload()
+  expect result_shown(tab) == "Her name on the drawing | 3 | 3 | 3 ★"
+}
+
+test "a breakthrough from before the stagings keeps its morning and album, and has no best yet" {
+  tab = lobby_with(old_breakthrough)
+  tab.click("See Nell's morning")
+  expect result_shown(tab) == "Her name on the drawing | 3 | 3 | None yet"
+  expect tab.count(css(".album .seen")) == 1 and not tab.is_visible(damage_notice)
 }

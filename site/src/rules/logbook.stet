@@ -1,4 +1,4 @@
-// What's kept between visits: each staging's night, and the mornings seen so far.
+// What's kept between visits: each staging's night and best, and the mornings seen so far.
 import json { Json }
 import ../story/sleepers { Sleeper }
 import ../story/stagings { Staging }
@@ -6,7 +6,11 @@ import ./morning { Outcome }
 import ./night { Night }
 import ./props { Prop }
 
-pub type Logbook { nights: Map<Staging, Night>, mornings: Set<(Sleeper, Outcome)> }
+pub type Logbook {
+  nights: Map<Staging, Night>,
+  mornings: Set<(Sleeper, Outcome)>,
+  bests: Map<Staging, Size>,
+}
   // The page hauls for the staging that a night names, so that has to be the one it's filed under.
   claim every staging, night in @nights { night.staging() == staging }
   // These also cover any method that's added later.
@@ -16,6 +20,7 @@ pub type Logbook { nights: Map<Staging, Night>, mornings: Set<(Sleeper, Outcome)
     }
   }
   claim every method except [pull_curtain] { @mornings == old @mornings }
+  claim every method except [pull_curtain] { identical(@bests, old @bests) }
 
 pub Logbook is Json {
   is_saved = true
@@ -24,7 +29,7 @@ pub Logbook is Json {
   fn upgrade(take old: LogbookV1) -> Logbook {
     var nights = Map<Staging, Night>()
     for _, night in old.nights { nights[night.staging()] = night }
-    Logbook { nights, mornings: old.mornings }
+    Logbook { nights, mornings: old.mornings, bests: Map() }
   }
 }
 
@@ -45,14 +50,15 @@ pub spec fn keeps_other_nights(was: Logbook, now: Logbook, staging: Staging) -> 
 
 pub fn Logbook.new() -> Logbook {
   claim every staging: Staging { result.night_of(staging).is_untouched() }
+  claim every staging: Staging { result.best_of(staging) is none }
   claim every sleeper: Sleeper {
     every outcome: Outcome { not result.has_seen(sleeper, outcome) }
   }
 
-  Logbook { nights: Map(), mornings: Set() }
+  Logbook { nights: Map(), mornings: Set(), bests: Map() }
 }
 
-// Reads a save. If it's damaged, this keeps each night and each morning that can still be read.
+// Reads a save. If it's damaged, this keeps each night, morning and best that can still be read.
 pub fn salvage(text: Str) -> Logbook? {
   if json.try_decode<Logbook>(text) is some(whole) { return whole }
 
@@ -65,6 +71,11 @@ pub fn salvage(text: Str) -> Logbook? {
 
   for entry in save.at("mornings").as_list() else json.no_items {
     book.mornings.add(json.try_decode<(Sleeper, Outcome)>(entry.json()) else continue)
+  }
+
+  for entry in save.at("bests").as_list() else json.no_items {
+    (staging, best) = json.try_decode<(Staging, Size)>(entry.json()) else continue
+    book.bests[staging] = best
   }
 
   book
@@ -88,6 +99,13 @@ pub fn Logbook.night_of(self, staging: Staging) -> Night {
   }
 
   @nights.get(staging) else Night(staging)
+}
+
+// The fewest moves of any breakthrough that the player has reached in a staging.
+pub fn Logbook.best_of(self, staging: Staging) -> Size? { @bests.get(staging) }
+
+pub fn Logbook.has_met_par(self, staging: Staging) -> Bool {
+  @best_of(staging) is some(best) and best <= staging.par()
 }
 
 pub fn Logbook.has_seen(self, sleeper: Sleeper, outcome: Outcome) -> Bool {
@@ -121,7 +139,8 @@ pub fn Logbook.haul(edit self, shown: Night, prop: Prop) {
   @nights.get_or_insert(shown.staging(), Night(shown.staging())).haul(prop)
 }
 
-// Raises the curtain if it's down and lowers it if it's up, noting the morning if that has come.
+// Raises the curtain if it's down and lowers it if it's up. If that brings the morning, it notes
+// that, and any new best.
 pub fn Logbook.pull_curtain(edit self, shown: Night) {
   spec staging = shown.staging()
   spec was = old @night_of(staging)
@@ -151,11 +170,32 @@ pub fn Logbook.pull_curtain(edit self, shown: Night) {
     }
   }
 
+  // A best changes only when a breakthrough there is the first, or takes fewer moves.
+  claim every other: Staging {
+    other == staging or @best_of(other) == (old self).best_of(other)
+  }
+
+  spec old_best = old @best_of(staging)
+  spec is_won =
+    was.phase == :dreaming and was.scenes.size == 4 and morning.after(was).outcome == :breakthrough
+  spec is_fewest = not (old_best is some(best) and best <= was.moves())
+  claim @best_of(staging)
+    == if succeeds and is_won and is_fewest { some(was.moves()) } else { old_best }
+
+  // No night, however badly it goes, costs the player a star.
+  claim every other: Staging {
+    if (old self).has_met_par(other) { @has_met_par(other) }
+  }
+
   if @night_of(shown.staging()) != shown { fail OutOfDate {} }
   edit tonight = @nights.get_or_insert(shown.staging(), Night(shown.staging()))
   if tonight.phase == :changing { tonight.raise_curtain() } else { tonight.lower_curtain() }
-  if tonight.phase == :awake {
-    @mornings.add((shown.sleeper, morning.after(tonight).outcome))
+  if tonight.phase != :awake { return }
+
+  (outcome, moves) = (morning.after(tonight).outcome, tonight.moves())
+  @mornings.add((shown.sleeper, outcome))
+  if outcome == :breakthrough and shown.phase == :dreaming {
+    @bests[shown.staging()] = min(moves, @best_of(shown.staging()) else moves)
   }
 }
 

@@ -1,4 +1,5 @@
 import ../plain_game { PlainGame, all_stagings }
+import ./prompter { suggested_scene }
 
 // The first release wrote this, with a night in each phase. Claims on the saved types are tested as
 // a save is read, so one that's too strict would lose a player's nights.
@@ -43,11 +44,26 @@ test "salvaging leaves out a night that's filed under another of its sleeper's s
   expect kept.night_of(first) == book.night_of(first) and kept.night_of(third) == Night(third)
 }
 
-// A turn in one staging: perhaps a fresh start, then some hauls, and then some dreams.
+// A turn in one staging: perhaps a fresh start, then some hauls, and then some dreams. Those
+// may be set as the prompter says, since chance alone seldom brings a breakthrough.
 type DreamCount = Int where 0 <= it <= 4
-data Turn { staging: Staging, starts_over: Bool, hauls: List<Prop>, dreams: DreamCount }
+
+data Turn {
+  staging: Staging,
+  starts_over: Bool,
+  hauls: List<Prop>,
+  dreams: DreamCount,
+  is_prompted: Bool,
+}
 
 fn reload(edit book: Logbook) { book = json.decode<Logbook>(json.encode(book)) }
+
+fn haul(edit book: Logbook, staging: Staging, edit game: PlainGame, prop: Prop) {
+  // A refusal is fair only if the plain game leaves the prop alone too.
+  book.haul(book.night_of(staging), prop) catch _ {}
+  reload(edit book)
+  game.haul(prop)
+}
 
 test "a logbook that's saved after every step agrees with eighteen plain games" (
   turns: List<Turn>,
@@ -55,6 +71,7 @@ test "a logbook that's saved after every step agrees with eighteen plain games" 
   var book = Logbook()
   var games = all_stagings.map(staging => PlainGame(staging))
   var album = Set<(Sleeper, Outcome)>()
+  var wins = List<(Staging, Int)>()
   for turn in turns {
     staging = turn.staging
     edit game = games[all_stagings.find(staging) else panic("no such staging")]
@@ -63,14 +80,18 @@ test "a logbook that's saved after every step agrees with eighteen plain games" 
       game = PlainGame(staging)
     }
 
-    for prop in turn.hauls {
-      // A refusal is fair only if the plain game leaves the prop alone too.
-      book.haul(book.night_of(staging), prop) catch _ {}
-      reload(edit book)
-      game.haul(prop)
-    }
+    for prop in turn.hauls { haul(edit book, staging, edit game, prop) }
 
     for _ in 0..min(turn.dreams, 4 - game.scenes.size) {
+      if turn.is_prompted and suggested_scene(book.night_of(staging)) is some(scene) {
+        // The hauls so far are taken back first, and props go off before others come on.
+        for wanted in [book.night_of(staging).stage.leftovers, scene] {
+          hauls = game.onstage.filter(prop => not wanted.has(prop))
+            + wanted.filter(prop => not game.onstage.has(prop))
+          for prop in hauls { haul(edit book, staging, edit game, prop) }
+        }
+      }
+
       for _ in 0..2 {
         book.pull_curtain(book.night_of(staging))
         reload(edit book)
@@ -82,6 +103,11 @@ test "a logbook that's saved after every step agrees with eighteen plain games" 
     if game.scenes.size == 4 {
       expect morning.after(book.night_of(staging)) == game.wake()
       album.add((staging.sleeper, game.wake().outcome))
+      if game.wake().outcome == :breakthrough { wins.push((staging, game.spent.sum())) }
+    }
+
+    for other in all_stagings {
+      expect book.best_of(other) == wins.filter(win => win.0 == other).map(win => win.1).min()
     }
 
     for at, plain in games { expect_same(book, all_stagings[at], plain, album) }

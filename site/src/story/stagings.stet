@@ -43,6 +43,8 @@ pub fn stagings_of(sleeper: Sleeper) -> List<Staging> {
   List.filled_by(stagings_a_sleeper, at => Staging(sleeper, at + 1))
 }
 
+pub fn Staging.next(self) -> Staging? { Staging(@sleeper, try StagingNumber.of(@number + 1)) }
+
 // What's onstage when the night begins.
 pub fn Staging.opening(self) -> List<Prop> { setup(@sleeper, @number).opening }
 

@@ -10,6 +10,9 @@ h2 { margin-top: -.6rem; outline: none; color: var(--gold); font-size: clamp(1.8
 .report { color: var(--muted-foreground); font-size: .85rem }
 .morning :global(.bedroom) { width: 100%; border-radius: 1rem; box-shadow: 0 0 5rem #f5c95c22 }
 
+.score { display: flex; gap: 2rem; margin: 0 }
+.score dd { display: flex; align-items: center; gap: .4rem; margin: 0; font: 700 1.6rem/1.1 var(--font-heading) }
+
 .album { display: grid; grid-column: 1 / -1; grid-template-columns: repeat(auto-fit, minmax(10rem, 1fr)); gap: .5rem }
 .album li { display: grid; align-content: start; padding: .5rem .7rem; border: 1px dashed var(--input); border-radius: .5rem }
 .album b { color: var(--muted-foreground); font: italic 1rem/1.3 var(--font-heading) }

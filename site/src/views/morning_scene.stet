@@ -6,12 +6,14 @@ import ../rules/morning { Outcome }
 import ../rules/night { Night }
 import ../story/endings { ending }
 import ../story/sleepers { Sleeper }
+import ./par_star { ParStar }
 import ./wording { list_props }
 
 pub view MorningScene(night: Night) {
   live sleeper = night.sleeper
   live today = morning.after(night)
   live told = ending(@sleeper, @today.outcome)
+  live next = night.staging().next()
 
   <article class="morning">
     <div id="top-of-scene"><Bedroom sleeper={@sleeper} today={@today}/></div>
@@ -29,8 +31,14 @@ pub view MorningScene(night: Night) {
       </ul>
       <p class="decision">{@told.story}</p>
       <p class="report">{report(night, @today.outcome)}</p>
+      <Score night={night}/>
       <div class="row">
-        <a class="button primary" href="?">"Choose another sleeper"</a>
+        if @next is some(next) {
+          <a class="button primary" href="?sleeper={next.sleeper.name}&staging={next.number}">
+            "On to staging {next.number}"
+          </a>
+        }
+        <a class="button" class.primary={@next is none} href="?">"Choose another sleeper"</a>
         <button on.click={game.start_over(night.staging())}>"Play this night again"</button>
       </div>
     </div>
@@ -47,6 +55,20 @@ fn report(night: Night, outcome: Outcome) -> Text {
   dread = if dreads.is_empty() { "no dread" } else { "the dread of {list_props(dreads)}" }
   tally = "You stirred {met} of the {needs.size} memories that {sleeper.label} needed, and {dread}."
   if outcome is :led_by(feeling) { "{tally} In the end, {feeling.name} won out." } else { tally }
+}
+
+view Score(night: Night) {
+  <dl class="score">
+    <div><dt class="eyebrow">"Moves"</dt><dd>"{night.moves()}"</dd></div>
+    <div><dt class="eyebrow">"Par"</dt><dd>"{night.staging().par()}"</dd></div>
+    <div>
+      <dt class="eyebrow">"Best"</dt>
+      <dd>
+        if game.book.best_of(night.staging()) is some(best) { "{best}" } else { "None yet" }
+        <ParStar staging={night.staging()}/>
+      </dd>
+    </div>
+  </dl>
 }
 
 // The sleeper's six mornings. One that hasn't been seen shows only what leads to it.

@@ -27,7 +27,9 @@ view Tile(night: Night, prop: Prop) {
     class.onstage={@is_onstage}
     class.jammed={@is_jammed}
     class.stuck={night.refusal(prop) is not none}
-    aria-label={if @is_jammed { "The {prop.name} is jammed" } else { "Haul the {prop.name} {@direction}" }}
+    aria-label={
+      if @is_jammed { "The {prop.name} is jammed" } else { "Haul the {prop.name} {@direction}" }
+    }
     aria-describedby="traits-{prop.name}"
     data-tip={night.sleeper.memory(prop).title}
     on.click={game.haul(night.staging(), prop)}
