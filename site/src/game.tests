@@ -110,7 +110,7 @@ fn save_of(parts: [Text]) -> Text {
 
 // Whether the lobby shows each of those six parts.
 fn parts_kept(lobby: BrowserTab) -> List<Bool> {
-  lobby.texts(css(".sleepers a")).map(link => link.starts_with("Go on"))
+  lobby.texts(css(".sleepers a.button")).map(link => link.starts_with("Go on"))
     + lobby.texts(css(".record")).map(record => record.contains("1 of 6"))
 }
 

@@ -1,6 +1,7 @@
 // The stagings, as they're played on the page.
 import test_tabs { BrowserTab, css, open_tab }
 import ./helpers { damage_notice, lobby_with, play, pull_curtain }
+import ./plain_game { all_stagings }
 
 with test_tabs
 
@@ -93,6 +94,18 @@ test "the running total counts the moves that stand, and neither one taken back 
   expect tab.texts(css(".running-total")) == ["2 so far · par 5"]
 }
 
+// What the lobby says of each staging, where that's more than its par.
+fn progress_shown(lobby: BrowserTab) -> List<Text> {
+  var lines = List<Text>()
+  for at, link in lobby.texts(css(".stagings a")) {
+    staging = all_stagings[at]
+    more = link.replace("Staging {staging.number} Par {staging.par()}", "").replace(" ·", "")
+    if more != "" { lines.push("{staging.sleeper.name} {staging.number}:{more}") }
+  }
+
+  lines
+}
+
 // The morning's title, and then its moves, par and best.
 fn result_shown(tab: BrowserTab) -> Text { tab.texts(css(".morning h2, .score dd")).join(" | ") }
 
@@ -125,6 +138,8 @@ test "a best is set by the first breakthrough, and changed only by one in fewer 
   tab.reload()
   expect result_shown(tab) == "Next slide, please | 0 | 5 | 5 ★"
   expect tab.count(css(".album .seen")) == 2
+  tab.click("Choose another sleeper")
+  expect progress_shown(tab) == ["nell 3: Best 5 ★"]
 }
 
 test "a lost night sets no best, and its morning offers the next staging" {
@@ -171,7 +186,71 @@ test "a night from before the stagings goes on as the first, with the moves that
 
 test "a breakthrough from before the stagings keeps its morning and album, and has no best yet" {
   tab = lobby_with(old_breakthrough)
+  expect progress_shown(tab).is_empty()
   tab.click("See Nell's morning")
   expect result_shown(tab) == "Her name on the drawing | 3 | 3 | None yet"
   expect tab.count(css(".album .seen")) == 1 and not tab.is_visible(damage_notice)
+}
+
+test "with no save, the lobby shows eighteen pars and nothing more, and each opens its staging" {
+  tab = open_tab("/")
+  pars = [3, 6, 5, 6, 6, 8, 7, 6, 7, 8, 8, 8, 10, 9, 10, 10, 11, 11]
+  expect tab.texts(css(".stagings a"))
+    == List.filled_by(18, at => "Staging {at % 6 + 1} Par {pars[at]}")
+  expect not tab.screen().contains("★")
+  for at, staging in all_stagings {
+    tab.click(css(".sleepers > :nth-child({at / 6 + 1}) li:nth-child({at % 6 + 1}) a"))
+    expect tab.texts(css("h1")) == ["{staging.sleeper.label}'s night, staging {staging.number}"]
+    tab.back()
+  }
+}
+
+// Nell 3 is under way with a best of 5, and so is Otto 3, with none.
+fn two_nights_and_a_best() -> Text {
+  tab = open_tab(nell_3, browser: "other")
+  play(tab, in_five)
+  tab.click("Play this night again")
+  tab.click("Haul the moon on")
+  tab.visit("/?sleeper=otto&staging=3")
+  pull_curtain(tab)
+  tab.stored(:local, "stagehands") else panic("nothing was saved")
+}
+
+test "the lobby shows which stagings are under way, and no star for a best that's over par" {
+  tab = lobby_with(two_nights_and_a_best())
+  expect progress_shown(tab) == ["nell 3: Best 5 ★ under way", "otto 3: under way"]
+  expect not tab.is_visible(damage_notice)
+  tab.click("Begin Nell's night")
+  play(tab, [["wardrobe off"], [], ["trumpet on"], ["rowboat on", "moon on"]])
+  tab.click("Choose another sleeper")
+  expect progress_shown(tab)
+    == ["nell 1: Best 4", "nell 3: Best 5 ★ under way", "otto 3: under way"]
+}
+
+test "a night without its jammed prop is lost, and its best, the album and other nights are kept" {
+  tab = lobby_with(two_nights_and_a_best().replace(`"overcoat",`, ""))
+  expect progress_shown(tab) == ["nell 3: Best 5 ★", "otto 3: under way"]
+  expect tab.is_visible(damage_notice) and tab.texts(css(".record"))[0].contains("1 of 6")
+}
+
+test "damage to a best costs just that best, and the player is told" {
+  set_time_limit(120s)
+  save = two_nights_and_a_best()
+  sound = `[{"sleeper":"otto","number":3},9]`
+  damaged = ["-9", "9.5", `"nine"`, "null"].map(best => sound.replace("9", best))
+  for entry in damaged + [sound.replace("3", "7"), "null"] {
+    tab = lobby_with(save.replace(`"bests":[`, `"bests":[` + entry + ","))
+    expect progress_shown(tab) == ["nell 3: Best 5 ★ under way", "otto 3: under way"]
+    expect tab.is_visible(damage_notice) and tab.texts(css(".record"))[0].contains("1 of 6")
+    tab.close()
+  }
+}
+
+test "the nights outlast the loss of every best, and everything that of the save's version" {
+  save = two_nights_and_a_best()
+  tab = lobby_with(save.replace("bests", "worsts"))
+  expect progress_shown(tab) == ["nell 3: under way", "otto 3: under way"]
+  expect tab.is_visible(damage_notice)
+  expect progress_shown(lobby_with(save.replace("version", "verse")))
+    == ["nell 3: Best 5 ★ under way", "otto 3: under way"]
 }

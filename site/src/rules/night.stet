@@ -64,6 +64,10 @@ pub fn Night.new(staging: Staging) -> Night {
 
 pub fn Night.staging(self) -> Staging { Staging(@sleeper, @staging_number) }
 
+pub fn Night.is_under_way(self) -> Bool {
+  @phase != :awake and not (@scenes.is_empty() and @stage.moved.is_empty())
+}
+
 pub spec fn Night.can_haul(self, prop: Prop) -> Bool {
   @staging().jammed() != prop and @stage.can_haul(prop)
 }

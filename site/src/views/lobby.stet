@@ -1,11 +1,12 @@
-// The first screen, where the player picks a head to work in.
+// The first screen, where the player picks a head to work in, and a staging.
 import ../art/people_art { Portrait }
 import ../art/poster_art { Poster }
 import ../game
 import ../rules/morning { outcomes }
 import ../rules/night { Night }
 import ../story/sleepers { Sleeper }
-import ../story/stagings { Staging }
+import ../story/stagings { Staging, stagings_of }
+import ./par_star { ParStar }
 
 pub view Lobby() {
   <div class="lobby">
@@ -51,12 +52,33 @@ view SleeperCard(sleeper: Sleeper) {
     <a class="button" class.primary={@is_suggested} href="?sleeper={sleeper.name}">
       {invitation(game.book.night_of(Staging(sleeper, 1)))}
     </a>
+    <ol class="bare stagings" aria-label="{sleeper.label}'s stagings">
+      for staging in stagings_of(sleeper) key staging.number {
+        <li><StagingLink staging={staging}/></li>
+      }
+    </ol>
   </li>
+}
+
+view StagingLink(staging: Staging) {
+  live is_under_way = game.book.night_of(staging).is_under_way()
+
+  <a
+    class.under-way={@is_under_way}
+    href="?sleeper={staging.sleeper.name}&staging={staging.number}"
+  >
+    <b>"Staging {staging.number}"</b>
+    <small>
+      "Par {staging.par()}"
+      if game.book.best_of(staging) is some(best) { " · Best {best}" }
+    </small>
+    <ParStar staging={staging}/>
+    if @is_under_way { <em>"under way"</em> }
+  </a>
 }
 
 fn invitation(night: Night) -> Text {
   name = night.sleeper.label
   if night.phase == :awake { return "See {name}'s morning" }
-  is_untouched = night.scenes.is_empty() and night.stage.moved.is_empty()
-  if is_untouched { "Begin {name}'s night" } else { "Go on with {name}'s night" }
+  if night.is_under_way() { "Go on with {name}'s night" } else { "Begin {name}'s night" }
 }
