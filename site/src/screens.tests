@@ -109,7 +109,22 @@ fn expect_dream(tab: BrowserTab, game: PlainGame, dream: Int) {
   expect tab.texts(css(".call-sheet .stirred b")).sorted() == titles.sorted()
 }
 
+fn expect_report(tab: BrowserTab, game: PlainGame, dream: Int) {
+  entry = ".crew-report .entry:nth-child({dream + 1})"
+  moves = game.spent[dream].with_noun("move", "moves")
+  var parts = game.cast(dream).map(((role, prop)) => "{prop.label} as {role.title}")
+  var memories = game.convincing(dream)
+    .map(prop => game.sleeper.memory(prop))
+    .map(memory => "{memory.title} ({memory.feeling.name})")
+  if parts.is_empty() { parts.push("Nobody came on") }
+  if memories.is_empty() { memories.push("Nothing stirred") }
+  expect tab.texts(css("{entry} .eyebrow, {entry} h4"))
+    == ["Dream {dream + 1} · {moves}", game.dream(dream).title]
+  expect tab.texts(css("{entry} li")) == parts + memories
+}
+
 fn expect_morning(tab: BrowserTab, game: PlainGame) {
+  for dream in 0..4 { expect_report(tab, game, dream) }
   (sleeper, today) = (game.sleeper, game.wake())
   expect tab.texts(css(".decision")) == [ending(sleeper, today.outcome).story]
   expect tab.texts(css(".album .seen b")) == tab.texts(css(".morning h2"))

@@ -83,3 +83,19 @@ pub fn suggested_scene(night: Night) -> List<Prop>? {
 
   none
 }
+
+// For a night that had no breakthrough, the first dream after which no play could have brought one.
+pub fn first_hopeless_dream(night: Night) -> Int {
+  require night.phase == :awake
+  claim 0 <= result < dreams_a_night
+
+  var search = Search(night.staging()), wanted = bits_of(night.sleeper.script().needs)
+  last = dreams_a_night - 1
+  for index in 0..last {
+    scene = bits_of(night.scenes[index])
+    if not search.can_succeed(index, scene, wanted) { return index }
+    wanted &= ~search.stirred(index, scene)
+  }
+
+  last
+}

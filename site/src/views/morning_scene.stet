@@ -6,6 +6,7 @@ import ../rules/morning { Outcome }
 import ../rules/night { Night }
 import ../story/endings { ending }
 import ../story/sleepers { Sleeper }
+import ./crew_report { CrewReport }
 import ./par_star { ParStar }
 import ./wording { list_props }
 
@@ -44,6 +45,7 @@ pub view MorningScene(night: Night) {
     </div>
     <Album sleeper={@sleeper} current={@today.outcome}/>
   </article>
+  <CrewReport night={night}/>
 }
 
 // Why it was this morning and not another. Like the scene, it names nothing that wasn't stirred.
