@@ -315,6 +315,10 @@ test "the rules open and close, and the coaching note goes after the first chang
   tab = visit_nell()
   tab.click("How to play")
   expect tab.is_visible("The roles choose in order.")
+  for topic in ["six stagings", "jammed prop", "Meet par", "crew's report"] {
+    expect tab.has_text(css("dialog"), topic)
+  }
+
   tab.press("escape")
   expect not tab.is_visible("The roles choose in order.")
   expect tab.is_visible(css(".coaching"))

@@ -31,6 +31,25 @@ pub view HowToPlay() {
         "feeling with the most memories decides the day, and the newest memory settles a tie. Each "
         "memory counts once."
       </Rule>
+      <Rule title="Each sleeper has six stagings.">
+        "Stagings 2 to 6 play the same dreams in another order, from other scenery. All are open "
+        "from the start. Each keeps its own night, and starting over restarts just that one. A "
+        "sleeper's stagings share one album of mornings."
+      </Rule>
+      <Rule title="A jammed prop stays all night.">
+        "Stagings 2 to 6 each have one. It takes one of the four places, and is cast like any "
+        "other. You can't haul it off, but trying costs nothing."
+      </Rule>
+      <Rule title="Meet par for a star.">
+        "Your moves are counted each time the curtain rises, so one that you take back is free. So "
+        "are the prompter's hints, though they don't aim for par. Par is the fewest moves that can "
+        "bring a breakthrough in that staging, and your best is the fewest in which you've done it."
+      </Rule>
+      <Rule title="The crew's report shows where it went wrong.">
+        "It's below the morning's story, and gives each dream's moves, cast and memories. Without "
+        "a breakthrough, it marks the first dream after which none was possible, and says whether "
+        "that stirred dread or left no way to finish."
+      </Rule>
     </Sheet>
   }
 }
