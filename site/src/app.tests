@@ -335,6 +335,16 @@ test "the morning can't be thrown away in the moment that it appears" {
   expect tab.texts(css(".morning h2")) == ["It's only a bridge"]
 }
 
+test "nor can it be left by a link in that moment" {
+  tab = visit_nell()
+  play(tab, [[], [], []])
+  pull_curtain(tab)
+  tab.click("Let Nell wake")
+  expect tab.count(css(".morning a:not([inert])")) == 0
+  wait(1s)
+  expect tab.count(css(".morning a:not([inert])")) == 2
+}
+
 test "every screen fits a phone, and the morning opens at its picture" {
   set_time_limit(120s)
   tab = open_tab("/")

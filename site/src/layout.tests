@@ -1,7 +1,7 @@
 // In a narrow window the stage and the cues stay put while the rest scrolls, so they can hide
 // things.
 import test_tabs { BrowserTab, css, open_tab }
-import ./helpers { pull_curtain }
+import ./helpers { play, pull_curtain }
 
 with test_tabs
 
@@ -61,4 +61,24 @@ test "a refusal doesn't cover the moves that are left, or the curtain's button" 
   tab.focus("How to play")
   expect tab.has_text(css(".toast"), "raise the curtain")
   expect not tab.bounding_box(css(".toast")).overlaps(tab.bounding_box(css(".cues")))
+}
+
+test "the longest total, the report, the lobby and the rules all fit a small phone" {
+  set_time_limit(120s)
+  tab = open_at(each(320, 360), 640)
+  tab.visit("/?sleeper=juno&staging=6")
+  cues_height = tab.bounding_box(css(".cues")).height
+  play(tab, [["wardrobe off", "lighthouse off"], ["overcoat off", "bicycle on", "rowboat on"]])
+  play(tab, [["rowboat off", "radio on", "wardrobe on"]])
+  for label in ["radio off", "wardrobe off", "teapot on"] { tab.click("Haul the {label}") }
+  expect tab.texts(css(".running-total")) == ["11 so far · par 11"]
+  expect tab.bounding_box(css(".cues")).height == cues_height
+  expect not tab.overflows_horizontally(css("html"))
+  play(tab, [[]])
+  expect tab.is_visible("The crew's report") and not tab.overflows_horizontally(css("html"))
+  tab.click("Choose another sleeper")
+  expect tab.is_visible("Par 11 · Best 11") and not tab.overflows_horizontally(css("html"))
+  tab.click("How to play")
+  expect not tab.overflows_horizontally(css("dialog"))
+  expect tab.bounding_box(css("dialog")).height <= 640.0
 }

@@ -33,13 +33,20 @@ pub view MorningScene(night: Night) {
       <p class="decision">{@told.story}</p>
       <p class="report">{report(night, @today.outcome)}</p>
       <Score night={night}/>
+      // The links wait, since the second half of a double click on the curtain may land on one.
       <div class="row">
         if @next is some(next) {
-          <a class="button primary" href="?sleeper={next.sleeper.name}&staging={next.number}">
+          <a
+            class="button primary"
+            inert={game.pull_curtain.running}
+            href="?sleeper={next.sleeper.name}&staging={next.number}"
+          >
             "On to staging {next.number}"
           </a>
         }
-        <a class="button" class.primary={@next is none} href="?">"Choose another sleeper"</a>
+        <a class="button" class.primary={@next is none} inert={game.pull_curtain.running} href="?">
+          "Choose another sleeper"
+        </a>
         <button on.click={game.start_over(night.staging())}>"Play this night again"</button>
       </div>
     </div>
