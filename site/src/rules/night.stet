@@ -93,6 +93,9 @@ pub fn Night.haul(edit self, prop: Prop) {
   claim fails == old (@phase == :changing and not @can_haul(prop))
   claim if succeeds and @phase == :changing { @stage.props.has(prop) != old @stage.props.has(prop) }
 
+  // What was spent on a dream that has played stays spent.
+  claim every index in 0..@scenes.size { @moves_before(index) == (old self).moves_before(index) }
+
   // The jam is the reason for the jammed prop, even with no moves left, and for no other.
   claim (fails :jammed) == (@phase == :changing and @staging().jammed() == prop)
 
@@ -112,6 +115,11 @@ pub fn Night.raise_curtain(edit self) {
   if @phase != :changing { return }
   @scenes.push(@stage.props)
   @phase = :dreaming
+  prove every index in 0..dreams_a_night {
+    identical(@onstage_for(index), (old self).onstage_for(index))
+  }
+
+  prove every index in 0..dreams_a_night { @moves_before(index) == (old self).moves_before(index) }
 }
 
 // Ends the dream, and leaves everything where it stood.
@@ -148,6 +156,8 @@ pub fn Night.onstage_for(self, index: Int) -> [Prop] {
 
 // The moves that stood spent when the curtain rose on a dream, or that stand spent on it now.
 pub fn Night.moves_before(self, index: Int) -> Size {
+  require 0 <= index < dreams_a_night
+
   // This is what the crew's three moves have gone down by. A save that's edited by hand may
   // have other opening scenery, and is charged for that too.
   claim if @phase == :changing
@@ -156,16 +166,21 @@ pub fn Night.moves_before(self, index: Int) -> Size {
     result == 3 - @stage.moves_left()
   }
 
-  leftovers: List<Prop> = if index == 0 { @staging().opening() } else { @onstage_for(index - 1) }
-  Prop.all.count(prop => @onstage_for(index).has(prop) != leftovers.has(prop))
+  claim if index > @dream_index() { result == 0 }
+
+  if index == 0 { return moves_between(@staging().opening(), @onstage_for(0)) }
+  moves_between(@onstage_for(index - 1), @onstage_for(index))
+}
+
+fn moves_between(leftovers: [Prop], scene: [Prop]) -> Size {
+  Prop.all.count(prop => scene.has(prop) != leftovers.has(prop))
 }
 
 // The night's moves so far.
 pub fn Night.moves(self) -> Size {
-  claim result == @moves_before(0) + @moves_before(1) + @moves_before(2) + @moves_before(3)
   claim if @is_untouched() { result == 0 }
 
-  List.filled_by(dreams_a_night, index => @moves_before(index)).sum()
+  @moves_before(0) + @moves_before(1) + @moves_before(2) + @moves_before(3)
 }
 
 pub fn Night.players(self, index: Int) -> List<Prop> {
@@ -183,6 +198,12 @@ pub fn Night.players(self, index: Int) -> List<Prop> {
 pub proof fn nothing_stands_idle(night: Night) {
   require night.phase == :changing
   claim every prop in night.stage.props { night.players(night.dream_index()).has(prop) }
+}
+
+// The jammed prop is onstage for every dream, played or forecast, and has a part in it.
+pub proof fn jammed_prop_always_plays(night: Night, prop: Prop, index: Int) {
+  require night.staging().jammed() == prop and 0 <= index < dreams_a_night
+  claim night.onstage_for(index).has(prop) and night.players(index).has(prop)
 }
 
 // A prop stirs its memory by being cast in a role, and playing it convincingly.
@@ -284,6 +305,22 @@ pub fn Night.stirred(self) -> List<Prop> {
 
   var stirred = List<Prop>()
   for index, scene in @scenes {
+    invariant every prop: Prop {
+      stirred.has(prop)
+        == any past in 0..index { stirs(prop, @dream(past).roles, @scenes[past], @sleeper) }
+    }
+
+    invariant every older: Prop {
+      every newer: Prop {
+        if lists_in_order(older, newer, stirred) {
+          every done in 0..index {
+            stirs_in_order(older, newer, @dream(done).roles, @scenes[done], @sleeper)
+              or any past in 0..done { stirs(older, @dream(past).roles, @scenes[past], @sleeper) }
+          }
+        }
+      }
+    }
+
     add_new(edit stirred, stirred_by(@dream(index).roles, scene, @sleeper))
   }
 
