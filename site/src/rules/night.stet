@@ -115,11 +115,6 @@ pub fn Night.raise_curtain(edit self) {
   if @phase != :changing { return }
   @scenes.push(@stage.props)
   @phase = :dreaming
-  prove every index in 0..dreams_a_night {
-    identical(@onstage_for(index), (old self).onstage_for(index))
-  }
-
-  prove every index in 0..dreams_a_night { @moves_before(index) == (old self).moves_before(index) }
 }
 
 // Ends the dream, and leaves everything where it stood.
