@@ -290,3 +290,17 @@ test "the report marks the dream that left no way to finish, and names no memory
   ]
   expect tab.texts(css(".memories")) == List<Text>.filled(4, "Nothing stirred")
 }
+
+test "a tab that missed another's saves plays on, and keeps that one's nights and best" {
+  tab = open_tab("/?sleeper=nell&staging=2")
+  tab.store(:local, "stagehands", two_nights_and_a_best(), is_heard: false)
+  tab.click("Haul the moon off")
+  tab.visit("/")
+  expect progress_shown(tab)
+    == ["nell 2: under way", "nell 3: Best 5 ★ under way", "otto 3: under way"]
+}
+
+test "clicking about at random around a jammed prop breaks nothing" {
+  set_time_limit(120s)
+  open_tab(nell_3).run_random_steps(80)
+}
