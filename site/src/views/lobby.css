@@ -21,8 +21,9 @@ h3 { font-size: 1.6rem; line-height: 1.1 }
 .stagings .under-way { border-color: var(--muted-foreground); background: var(--muted) }
 .stagings b { font-size: .85rem }
 .stagings small { color: var(--muted-foreground); font-size: .78rem }
+.best { white-space: nowrap }
 .stagings em { position: absolute; bottom: -.45rem; right: .4rem; padding: 0 .3rem; border-radius: .25rem; background: var(--muted-foreground); color: var(--ink); font-size: .68rem; font-style: normal; font-weight: 700 }
-.stagings :global(.par-star) { position: absolute; top: .2rem; right: .2rem }
+.stagings :global(.par-star) { position: absolute; top: -.35rem; right: -.25rem }
 
 @media (max-width: 46rem) {
   .marquee, .sleepers { grid-template-columns: 1fr }

@@ -70,7 +70,7 @@ view StagingLink(staging: Staging) {
     <b>"Staging {staging.number}"</b>
     <small>
       "Par {staging.par()}"
-      if game.book.best_of(staging) is some(best) { " · Best {best}" }
+      if game.book.best_of(staging) is some(best) { " · " <span class="best">"Best {best}"</span> }
     </small>
     <ParStar staging={staging}/>
     if @is_under_way { <em>"under way"</em> }

@@ -45,10 +45,10 @@ em {
 .onstage em { background: var(--feeling) }
 
 .tile.jammed { border-color: var(--gold); background: repeating-linear-gradient(-45deg, #f5c95c22 0 .4rem, transparent 0 .8rem); cursor: not-allowed }
-.tile.jammed:hover :global(svg) { rotate: none }
+.tile.jammed :global(svg) { opacity: 1; rotate: none }
 .jammed em { background: var(--gold) }
-.padlock { position: absolute; top: 2.7rem; right: .15rem; display: grid; padding: .2rem; border-radius: 50%; background: var(--gold); color: var(--ink) }
-.tile .padlock :global(svg) { width: .8rem; height: .8rem; opacity: 1; scale: 1 }
+.padlock { position: absolute; top: .9rem; right: .1rem; display: grid; padding: .2rem; border-radius: 50%; background: var(--gold); color: var(--ink) }
+.tile .padlock :global(svg) { width: .8rem; height: .8rem; scale: 1 }
 
 @media (max-width: 46rem) {
   .wings { grid-template-columns: repeat(2, minmax(0, 1fr)) }
