@@ -159,6 +159,22 @@ test "Juno's last staging can be won in par, and offers no next one" {
   ])
   expect result_shown(tab) == "Hand up | 11 | 11 | 11 ★"
   expect tab.texts(css(".morning a")) == ["Choose another sleeper"]
+  expect tab.texts(css(".primary")) == ["Choose another sleeper"]
+}
+
+test "a lost night highlights playing it again, and keeps the other choices" {
+  tab = open_tab("/?sleeper=nell&staging=4")
+  play(tab, [[], [], [], []])
+  expect tab.texts(css(".morning h2")) == ["Next slide, please"]
+  expect tab.texts(css(".primary")) == ["Play this night again"]
+  expect tab.texts(css(".morning a")) == ["On to staging 5", "Choose another sleeper"]
+}
+
+test "a lost night in the last staging doesn't highlight another sleeper" {
+  tab = open_tab("/?sleeper=nell&staging=6")
+  play(tab, [[], [], [], []])
+  expect tab.texts(css(".primary")) == ["Play this night again"]
+  expect tab.texts(css(".morning a")) == ["Choose another sleeper"]
 }
 
 // The page wrote these two before it had stagings.

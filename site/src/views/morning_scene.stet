@@ -15,6 +15,7 @@ pub view MorningScene(night: Night) {
   live today = morning.after(night)
   live told = ending(@sleeper, @today.outcome)
   live next = night.staging().next()
+  live is_won = @today.outcome == :breakthrough
 
   <article class="morning">
     <div id="top-of-scene"><Bedroom sleeper={@sleeper} today={@today}/></div>
@@ -37,17 +38,18 @@ pub view MorningScene(night: Night) {
       <div class="row">
         if @next is some(next) {
           <a
-            class="button primary"
+            class="button"
+            class.primary={@is_won}
             inert={game.pull_curtain.running}
             href="?sleeper={next.sleeper.name}&staging={next.number}"
           >
             "On to staging {next.number}"
           </a>
         }
-        <a class="button" class.primary={@next is none} inert={game.pull_curtain.running} href="?">
+        <a class="button" class.primary={@is_won and @next is none} inert={game.pull_curtain.running} href="?">
           "Choose another sleeper"
         </a>
-        <button on.click={game.start_over(night.staging())}>"Play this night again"</button>
+        <button class.primary={not @is_won} on.click={game.start_over(night.staging())}>"Play this night again"</button>
       </div>
     </div>
     <Album sleeper={@sleeper} current={@today.outcome}/>
