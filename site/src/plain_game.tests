@@ -1,6 +1,7 @@
 // The game as README.md tells it, written slowly and plainly, for tests to compare against. It
 // reads the story's data, but mustn't call the rules, or one slip would change both.
 import ./rules/morning { Morning }
+import ./rules/night { Hitch }
 import ./rules/props { Prop }
 import ./rules/roles { Role }
 import ./rules/script { Dream }
@@ -93,6 +94,25 @@ pub fn PlainGame.cast(self, dream: Int) -> List<(Role, Prop)> {
   }
 
   parts
+}
+
+// The game with a prop in place of a role's player, whether or not that's allowed.
+pub fn PlainGame.with_understudy(self, position: Int, understudy: Prop) -> PlainGame {
+  replaced = @cast(@scenes.size).get(position).map(part => part.1)
+  PlainGame { ..self, onstage: @onstage.filter(prop => replaced != prop) + [understudy] }
+}
+
+pub fn PlainGame.hitch(self, position: Int, understudy: Prop) -> Hitch? {
+  if @onstage.has(understudy) { return :already_onstage }
+  after = @with_understudy(position, understudy)
+  if @jammed is some(jammed) and not after.onstage.has(jammed) { return :player_jammed(jammed) }
+  if @moves_for(after.onstage) > 3 { return :too_few_moves }
+  for at, (role, prop) in after.cast(@scenes.size) {
+    if at < position and prop == understudy { return :taken(role.title) }
+    if at == position and prop != understudy { return :beaten(prop) }
+  }
+
+  none
 }
 
 pub fn PlainGame.convincing(self, dream: Int) -> List<Prop> {

@@ -10,6 +10,15 @@ import ./stage { Refusal, Stage, moves_a_change }
 
 pub type Phase = changing | dreaming | awake
 
+// What stops an understudy from being sent on for a role.
+pub type Hitch =
+  | not_changing
+  | already_onstage
+  | player_jammed(player: Prop)
+  | too_few_moves
+  | taken(by_role: Text)
+  | beaten(rival: Prop)
+
 // `scenes` holds what was onstage for each dream that has begun. Casts, memories and moves are
 // worked out from that, so they can't disagree with it.
 pub type Night {
@@ -35,11 +44,12 @@ pub type Night {
       and @stage.leftovers.has(jammed)
       and every scene in @scenes { scene.has(jammed) }
   }
-  // Only a haul changes what's onstage. This also covers any method that's added later.
-  claim every method except [haul] { @stage.props == old @stage.props }
+  // Only a haul or an understudy changes what's onstage. This also covers any method that's added
+  // later.
+  claim every method except [haul, send_on] { @stage.props == old @stage.props }
   // A dream that has played is final, and only the end of one gives the crew new moves.
   claim every method except [raise_curtain] { @scenes == old @scenes }
-  claim every method except [haul, lower_curtain] { identical(@stage, old @stage) }
+  claim every method except [haul, send_on, lower_curtain] { identical(@stage, old @stage) }
   claim every method {
     @sleeper == old @sleeper and @staging_number == old @staging_number
   }
@@ -102,6 +112,60 @@ pub fn Night.haul(edit self, prop: Prop) {
   if @phase != :changing { return }
   if @refusal(prop) is some(reason) { fail reason }
   @stage.haul(prop)
+}
+
+// The prop that has a role in the dream that's being set or played.
+pub fn Night.player_of(self, position: Int) -> Prop? { @players(@dream_index()).get(position) }
+
+// Why a prop can't be sent on for the role at `position`, if it can't.
+pub fn Night.hitch(self, position: Int, understudy: Prop) -> Hitch? {
+  require 0 <= position < marks
+
+  if @phase != :changing { return :not_changing }
+  if @stage.props.has(understudy) { return :already_onstage }
+  player = @player_of(position)
+  if player is some(prop) and @staging().jammed() == prop { return :player_jammed(prop) }
+  if @stage.swap_cost(player, understudy) > @stage.moves_left() { return :too_few_moves }
+
+  // It's the dream that hands out the parts, so the crew can only try the swap and see.
+  var rehearsal = copy @stage
+  rehearsal.swap(player, understudy)
+  roles = @dream(@dream_index()).roles
+  players = cast(roles, rehearsal.props, @sleeper)
+  part = players.find(understudy) else panic("whatever is onstage gets a part")
+  if part < position { return :taken(roles[part].title) }
+  if part > position { return :beaten(players[position]) }
+  none
+}
+
+// Puts a prop from the wings in the role at `position`, and hauls off whatever had that role.
+pub fn Night.send_on(edit self, position: Int, understudy: Prop) {
+  require 0 <= position < marks
+  claim fails == (old @hitch(position, understudy) is not none)
+  claim if fails {
+    identical(self, old self)
+  } else {
+    is_sent_on(old self, self, position, understudy)
+  }
+
+  claim @phase == old @phase and @stage.leftovers == old @stage.leftovers
+
+  if @hitch(position, understudy) is some(hitch) { fail hitch }
+  @stage.swap(@player_of(position), understudy)
+}
+
+// The understudy has the part, just it and the role's old player have moved, and each has cost
+// what it would by hand.
+pub spec fn is_sent_on(was: Night, now: Night, position: Int, understudy: Prop) -> Bool {
+  replaced = was.player_of(position)
+  cost = was.stage.haul_cost(understudy)
+    + if replaced is some(prop) { was.stage.haul_cost(prop) } else { 0 }
+  now.player_of(position) == understudy
+    and now.stage.moves_left() == was.stage.moves_left() - cost
+    and every prop: Prop {
+      (now.stage.props.has(prop) != was.stage.props.has(prop))
+        == (prop == understudy or replaced == prop)
+    }
 }
 
 pub fn Night.raise_curtain(edit self) {

@@ -73,3 +73,58 @@ test "a saved night is refused if its jammed prop is missing, or was from any dr
   unplayed = json.encode(Night(Staging(:nell, 3)))
   expect json.try_decode<Night>(unplayed.replace(`"overcoat",`, "")) is none
 }
+
+test "a prop can go back on for a leftover on a full stage, with no moves left" {
+  var night = Night(Staging(:nell, 3))
+  for prop in [Prop.wardrobe, :trumpet, :radio] { night.haul(prop) }
+  expect night.player_of(0) == :candle
+  expect night.refusal(:candle) == :no_time and night.refusal(:wardrobe) == :no_room
+  night.send_on(0, :wardrobe)
+  expect night.player_of(0) == :wardrobe and night.stage.moved == [:trumpet, :radio, :candle]
+}
+
+test "nobody is sent on during a dream, or after the last" {
+  var (dreaming, awake) = (Night(Staging(:nell, 1)), play(:nell, [[], [], [], []]))
+  dreaming.raise_curtain()
+  expect dreaming.send_on(0, :rowboat) fails :not_changing
+  expect awake.send_on(0, :rowboat) fails :not_changing
+}
+
+fn expect_same_understudy(night: Night, game: PlainGame, position: Int, prop: Prop) {
+  hitch = game.hitch(position, prop)
+  expect night.hitch(position, prop) == hitch
+  var after = copy night
+  after.send_on(position, prop) catch failure {
+    expect hitch == failure and after == night
+    return
+  }
+
+  scene = game.with_understudy(position, prop).onstage
+  expect hitch is none and Set.of(after.stage.props) == Set.of(scene)
+  expect after.stage.moves_left() == 3 - game.moves_for(scene)
+  expect after.moves() == game.spent.sum() + game.moves_for(scene)
+  for at in 0..4 {
+    expect after.player_of(at) == if at == position { some(prop) } else { night.player_of(at) }
+  }
+}
+
+test "every prop is sent on for every role, or refused, as in the plain game" (
+  staging: Staging,
+  changes: (List<Prop>, List<Prop>, List<Prop>, List<Prop>),
+) {
+  var night = Night(staging), game = PlainGame(staging)
+  for hauls in [changes.0, changes.1, changes.2, changes.3] {
+    for prop in hauls {
+      if night.refusal(prop) is none { night.haul(prop) }
+      game.haul(prop)
+    }
+
+    for position in 0..4 {
+      for prop in Prop.all { expect_same_understudy(night, game, position, prop) }
+    }
+
+    night.raise_curtain()
+    night.lower_curtain()
+    game.play_dream()
+  }
+}

@@ -93,6 +93,39 @@ pub fn Stage.haul(edit self, prop: Prop) {
   toggle(edit @moved, prop)
 }
 
+// A haul takes a move, unless it puts the prop back where the last dream left it.
+pub fn Stage.haul_cost(self, prop: Prop) -> Int {
+  claim result == if @props.has(prop) == @leftovers.has(prop) { 1 } else { -1 }
+
+  if @moved.has(prop) { -1 } else { 1 }
+}
+
+pub fn Stage.swap_cost(self, leaving: Prop?, coming: Prop) -> Int {
+  @haul_cost(coming) + if leaving is some(prop) { @haul_cost(prop) } else { 0 }
+}
+
+// Hauls one prop on as another, if there is one, goes off. This isn't two calls of `haul`, since
+// on a full stage with no moves left each could be waiting for the other.
+pub fn Stage.swap(edit self, leaving: Prop?, coming: Prop) {
+  require not @props.has(coming)
+  require if leaving is some(prop) { @props.has(prop) } else { @props.size < marks }
+  require @swap_cost(leaving, coming) <= @moves_left()
+  claim every prop: Prop {
+    @props.has(prop) == (prop == coming or ((old @props).has(prop) and leaving != prop))
+  }
+
+  claim @leftovers == old @leftovers
+  claim @moves_left() == old (@moves_left() - @swap_cost(leaving, coming))
+
+  if leaving is some(prop) {
+    toggle(edit @props, prop)
+    toggle(edit @moved, prop)
+  }
+
+  toggle(edit @props, coming)
+  toggle(edit @moved, coming)
+}
+
 fn toggle(edit list: List<Prop>, prop: Prop) {
   claim every other: Prop {
     list.has(other) == ((old list).has(other) != (other == prop))
