@@ -12,11 +12,12 @@ import ./views/lobby { Lobby }
 import ./views/morning_scene { MorningScene }
 import ./views/theater { Theater }
 
-// No handler, on any screen, changes a night except through the game's three controls.
+// No handler, on any screen, changes a night except through the game's four controls.
 claim never uses Logbook.haul except [game.haul]
+claim never uses Logbook.send_on except [game.send_on]
 claim never uses Logbook.pull_curtain except [game.pull_curtain]
 claim never uses Logbook.start_over except [game.start_over]
-claim never uses Storage.set except [game.haul, game.pull_curtain, game.start_over]
+claim never uses Storage.set except [game.haul, game.send_on, game.pull_curtain, game.start_over]
 
 // A night that isn't finished is never thrown away without asking.
 claim before Logbook.start_over(_, shown) { dialog.confirm returned true or shown.phase == :awake }

@@ -4,6 +4,7 @@ import storage
 import widgets/dialog
 import widgets/toasts
 import ./rules/logbook { Logbook, OutOfDate }
+import ./rules/night { Hitch }
 import ./rules/props { Prop }
 import ./rules/stage { Refusal }
 import ./story/stagings { Staging }
@@ -39,6 +40,32 @@ table explain(refusal: Refusal) -> Str {
   :jammed  => "That prop is jammed. It stays onstage all night."
   :no_time => "No moves left. Haul something back, or raise the curtain."
   :no_room => "The stage holds four props. Haul one off first."
+}
+
+// Returns whether the understudy went on.
+pub fn send_on(staging: Staging, position: Int, understudy: Prop) -> Bool {
+  shown = @book.night_of(staging)
+  @saved.change(it => it.send_on(shown, position, understudy)) catch failure {
+    match failure {
+      Hitch(hitch) => toasts.show(explain_hitch(hitch), kind: :warning)
+      OutOfDate(_) => catch_up()
+    }
+
+    return false
+  }
+
+  true
+}
+
+pub fn explain_hitch(hitch: Hitch) -> Text {
+  match hitch {
+    :not_changing => "Not during a dream"
+    :already_onstage => "Already onstage"
+    :player_jammed(player) => "The {player.name} is jammed"
+    :too_few_moves => "Not enough moves"
+    :taken(role) => "Would be cast as {role}"
+    :beaten(rival) => "Would lose to the {rival.name}"
+  }
 }
 
 pub action pull_curtain(staging: Staging) {

@@ -51,6 +51,25 @@ test "in a tab that's behind, every control just catches up, and says so" {
   expect tab.is_visible(caught_up)
 }
 
+test "in a tab that's behind, Send on just catches up too, and leaves its sheet open" {
+  (tab, other) = (nell_after(0), nell_after(0, browser: "other"))
+  tab.click("Inspect The Boss: Wardrobe 10/10")
+  other.click("Haul the wardrobe off")
+  miss_save(tab, other)
+  tab.click("Send on the rowboat")
+  expect tab.stored(:local, "stagehands") == other.stored(:local, "stagehands")
+  expect tab.is_visible(caught_up) and tab.texts(css(".candidate"))[0] == "Teapot"
+}
+
+test "with no room to save, an understudy still goes on whole" {
+  tab = nell_after(0)
+  tab.set_storage_full(true)
+  tab.click("Inspect The Boss: Wardrobe 10/10")
+  tab.click("Send on the rowboat")
+  expect tab.texts(css(".tile.onstage b")) == ["Teapot", "Rowboat"]
+  expect tab.screen().contains("couldn't be saved")
+}
+
 test "a tab that's only behind on another sleeper plays on, and keeps that night too" {
   (tab, otto) = (nell_after(0), open_tab("/?sleeper=otto", browser: "other"))
   helpers.pull_curtain(otto)

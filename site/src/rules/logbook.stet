@@ -3,7 +3,7 @@ import json { Json }
 import ../story/sleepers { Sleeper }
 import ../story/stagings { Staging }
 import ./morning { Outcome }
-import ./night { Night }
+import ./night { Night, is_sent_on }
 import ./props { Prop }
 
 pub type Logbook {
@@ -14,7 +14,7 @@ pub type Logbook {
   // The page hauls for the staging that a night names, so that has to be the one it's filed under.
   claim every staging, night in @nights { night.staging() == staging }
   // These also cover any method that's added later.
-  claim every method except [haul, start_over] {
+  claim every method except [haul, send_on, start_over] {
     every staging: Staging {
       @night_of(staging).stage.props == (old self).night_of(staging).stage.props
     }
@@ -137,6 +137,24 @@ pub fn Logbook.haul(edit self, shown: Night, prop: Prop) {
 
   if @night_of(shown.staging()) != shown { fail OutOfDate {} }
   @nights.get_or_insert(shown.staging(), Night(shown.staging())).haul(prop)
+}
+
+pub fn Logbook.send_on(edit self, shown: Night, position: Int, understudy: Prop) {
+  spec staging = shown.staging()
+  spec was = old @night_of(staging)
+  claim keeps_other_nights(old self, self, staging)
+  claim fails == (was != shown or was.hitch(position, understudy) is not none)
+  claim if fails {
+    identical(@night_of(staging), was)
+  } else {
+    is_sent_on(was, @night_of(staging), position, understudy)
+  }
+
+  claim @night_of(staging).phase == was.phase and @night_of(staging).scenes == was.scenes
+  claim @night_of(staging).stage.leftovers == was.stage.leftovers
+
+  if @night_of(shown.staging()) != shown { fail OutOfDate {} }
+  @nights.get_or_insert(shown.staging(), Night(shown.staging())).send_on(position, understudy)
 }
 
 // Raises the curtain if it's down and lowers it if it's up. If that brings the morning, it notes

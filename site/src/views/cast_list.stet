@@ -5,7 +5,7 @@ import ../rules/roles { Role }
 import ../story/sleepers { Sleeper }
 import ./match_sheet { MatchButton }
 
-pub view CastList(night: Night, index: Int) {
+pub view CastList(night: Night, index: Int, is_for_reading: Bool = false) {
   live players = night.players(index)
 
   <ol class="bare cast" aria-label="Roles, in the order that they choose">
@@ -14,7 +14,7 @@ pub view CastList(night: Night, index: Int) {
         <h3>"{at + 1}. {role.title}"</h3>
         <p class="part">{role.part.label}</p>
         <Wants role={role} player={@players.get(at)} sleeper={night.sleeper}/>
-        <MatchButton night={night} dream_index={index} position={at}/>
+        <MatchButton night={night} dream_index={index} position={at} is_for_reading={is_for_reading}/>
         <Forecast role={role} player={@players.get(at)} sleeper={night.sleeper}/>
       </li>
     }

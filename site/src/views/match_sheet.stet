@@ -1,8 +1,10 @@
-// The button that names a role's player, and the sheet that it opens to explain the match.
+// The button that names a role's player, and the sheet that it opens to explain the match and
+// to send on an understudy.
 import fields
 import icons { Icon }
 import extra/data_table
 import ../art/prop_art { PropIcon }
+import ../game
 import ../rules/auditions { Audition, Verdict, auditions }
 import ../rules/night { Night }
 import ../rules/props { Prop }
@@ -10,7 +12,8 @@ import ../rules/roles { convincing_score, perfect_score }
 import ../story/sleepers { Sleeper }
 import ./sheet { Sheet }
 
-pub view MatchButton(night: Night, dream_index: Int, position: Int) {
+// Unless it's just for reading, the dream has to be the one that's being set or played.
+pub view MatchButton(night: Night, dream_index: Int, position: Int, is_for_reading: Bool = false) {
   var is_open = false
   live role = night.dream(dream_index).roles[position]
   live billing = match night.players(dream_index).get(position) {
@@ -18,7 +21,21 @@ pub view MatchButton(night: Night, dream_index: Int, position: Int) {
     none => "Nobody"
   }
 
+  fn why_not(understudy: Prop) -> Text? {
+    if is_for_reading { return "Just for reading here" }
+    night.hitch(position, understudy).map(game.explain_hitch)
+  }
+
+  fn send_on(understudy: Prop) {
+    if not game.send_on(night.staging(), position, understudy) { return }
+    @is_open = false
+
+    // A dialog gives the focus back, but not every browser focuses a button that's clicked.
+    Window.focus("billing-{position}")
+  }
+
   <button
+    id={if not is_for_reading { "billing-{position}" }}
     class="small billing"
     aria-label="Inspect {@role.title}: {@billing}"
     on.click={@is_open = true}
@@ -36,7 +53,17 @@ pub view MatchButton(night: Night, dream_index: Int, position: Int) {
       <ScoreTable
         lines={auditions(night, dream_index, position).map(score_line)}
         sleeper={night.sleeper}
-      />
+      >
+        view offer(prop) {
+          if why_not(prop) is some(reason) {
+            <span class="hitch">{reason}</span>
+          } else {
+            <button class="small send-on" aria-label="Send on the {prop.name}" on.click={send_on(prop)}>
+              "Send on"
+            </button>
+          }
+        }
+      </ScoreTable>
     </Sheet>
   }
 }
@@ -66,7 +93,7 @@ fn explain(verdict: Verdict) -> Text {
   }
 }
 
-view ScoreTable(lines: List<ScoreLine>, sleeper: Sleeper) {
+view ScoreTable(lines: List<ScoreLine>, sleeper: Sleeper, offer: view(Prop)) {
   live columns = [
     data_table.column("prop", "Prop"),
     data_table.column("scale", "Size"),
@@ -74,6 +101,7 @@ view ScoreTable(lines: List<ScoreLine>, sleeper: Sleeper) {
     data_table.column("feeling", "Association"),
     data_table.column("total", "Match"),
     data_table.column("verdict", "Verdict", sortable: false),
+    data_table.column("offer", "Understudy", has_data: false),
   ]
   live scores = data_table.table(lines, line => line.prop.name, @columns)
 
@@ -87,6 +115,7 @@ view ScoreTable(lines: List<ScoreLine>, sleeper: Sleeper) {
         "total" => <b class="total" class.convincing={line.total >= convincing_score}>
           "{line.total}"
         </b>
+        "offer" => offer(line.prop)
         else => <span class="verdict">{line.verdict}</span>
       }
     }

@@ -19,7 +19,7 @@ pub view RunningOrder(night: Night) {
           "Dream {index + 1}: {night.dream(index).title}"
           if index < night.scenes.size { <span class="muted">" (played)"</span> }
         </h3>
-        <CastList night={night} index={index}/>
+        <CastList night={night} index={index} is_for_reading={true}/>
       }
     </Sheet>
   }
