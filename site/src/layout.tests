@@ -82,3 +82,22 @@ test "the longest total, the report, the lobby and the rules all fit a small pho
   expect not tab.overflows_horizontally(css("dialog"))
   expect tab.bounding_box(css("dialog")).height <= 640.0
 }
+
+test "every Send on and every reason fits, on a phone that's held either way and on a desktop" {
+  set_time_limit(120s)
+  tab = open_at(320, 640)
+  tab.visit("/?sleeper=juno")
+  tab.press_in("Inspect The Hall Pass: Trumpet 7/10", "enter")
+  for (width, height) in [(1280, 800), (844, 390), (780, 360), (667, 375), (360, 640), (320, 640)] {
+    tab.resize(width, height)
+    expect not tab.overflows_horizontally(css("html, dialog, div:has(> table)"))
+    sheet = tab.bounding_box(css("dialog"))
+    for offer in tab.bounding_boxes(css(".send-on, .hitch")) {
+      expect sheet.x <= offer.x and offer.x + offer.width <= sheet.x + sheet.width
+    }
+  }
+
+  tab.click("Send on the candle")
+  expect tab.is_focused("Inspect The Hall Pass: Candle 7/10")
+  expect_focus_in_sight(tab)
+}

@@ -100,8 +100,7 @@ view ScoreTable(lines: List<ScoreLine>, sleeper: Sleeper, offer: view(Prop)) {
     data_table.column("shape", "Shape"),
     data_table.column("feeling", "Association"),
     data_table.column("total", "Match"),
-    data_table.column("verdict", "Verdict", sortable: false),
-    data_table.column("offer", "Understudy", has_data: false),
+    data_table.column("verdict", "Verdict", sortable: false, cell_class: "wrap"),
   ]
   live scores = data_table.table(lines, line => line.prop.name, @columns)
 
@@ -115,8 +114,10 @@ view ScoreTable(lines: List<ScoreLine>, sleeper: Sleeper, offer: view(Prop)) {
         "total" => <b class="total" class.convincing={line.total >= convincing_score}>
           "{line.total}"
         </b>
-        "offer" => offer(line.prop)
-        else => <span class="verdict">{line.verdict}</span>
+        else => <div class="standing">
+          <span class="verdict">{line.verdict}</span>
+          offer(line.prop)
+        </div>
       }
     }
   </data_table.Table>
