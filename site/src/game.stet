@@ -54,7 +54,15 @@ pub fn send_on(staging: Staging, position: Int, understudy: Prop) -> Bool {
     return false
   }
 
+  settle()
   true
+}
+
+// This runs for as long as a double click may take, after an understudy has gone on.
+pub action settle() {
+  restart if running
+
+  await sleep(500ms)
 }
 
 pub fn explain_hitch(hitch: Hitch) -> Text {

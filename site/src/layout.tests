@@ -1,6 +1,6 @@
 // In a narrow window the stage and the cues stay put while the rest scrolls, so they can hide
 // things.
-import test_tabs { BrowserTab, css, open_tab }
+import test_tabs { BrowserTab, css, open_tab, wait }
 import ./helpers { play, pull_curtain }
 
 with test_tabs
@@ -100,4 +100,17 @@ test "every Send on and every reason fits, on a phone that's held either way and
   tab.click("Send on the candle")
   expect tab.is_focused("Inspect The Hall Pass: Candle 7/10")
   expect_focus_in_sight(tab)
+}
+
+test "the second half of a double click on Send on doesn't press what was behind the sheet" {
+  set_time_limit(120s)
+  tab = open_at(390, 700)
+  tab.press_in("Inspect The Boss: Wardrobe 10/10", "enter")
+  prop = each("Lighthouse", "Suitcase", "Rowboat", "Radio", "Drum")
+  tab.double_click("Send on the {prop.lower_ascii()}")
+  wait(1s)
+  expect tab.texts(css(".tile.onstage b")).sorted() == [prop, "Teapot"]
+  expect tab.is_focused(css(".role:first-child .billing"))
+  tab.click("Haul the teapot off")
+  expect tab.is_visible("0 moves left")
 }

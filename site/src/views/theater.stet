@@ -47,5 +47,7 @@ pub view Theater(night: Night) {
         "Start the night over"
       </button>
     </div>
+    // Send on closes its sheet, so a double click could haul a prop or raise the curtain behind it.
+    if game.settle.running { <div class="shield" on.mousedown={event.prevent_default()}></div> }
   </div>
 }
