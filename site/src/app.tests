@@ -315,7 +315,7 @@ test "the rules open and close, and the coaching note goes after the first chang
   tab = visit_nell()
   tab.click("How to play")
   expect tab.is_visible("The roles choose in order.")
-  for topic in ["six stagings", "jammed prop", "Meet par", "crew's report"] {
+  for topic in ["Send on", "six stagings", "jammed prop", "Meet par", "crew's report"] {
     expect tab.has_text(css("dialog"), topic)
   }
 

@@ -26,6 +26,12 @@ pub view HowToPlay() {
         "A prop that gets two of the three right is convincing, and stirs its own memory, whatever "
         "the role. A badly cast prop stirs nothing, which is one way to keep a dread quiet."
       </Rule>
+      <Rule title="Send on an understudy.">
+        "During a scene change, inspect a role from its card under the stage, and press “Send on” "
+        "beside a prop in the wings. The role's player goes off and that prop takes the part, even "
+        "on a full stage, for the same moves as hauling them by hand. If it can't be done, or the "
+        "prop wouldn't get that part, its row says why."
+      </Rule>
       <Rule title="After four dreams, it's morning.">
         "Stir every ★ memory and no dread, and the sleeper has a breakthrough. Otherwise the "
         "feeling with the most memories decides the day, and the newest memory settles a tie. Each "
