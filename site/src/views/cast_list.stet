@@ -14,7 +14,12 @@ pub view CastList(night: Night, index: Int, is_for_reading: Bool = false) {
         <h3>"{at + 1}. {role.title}"</h3>
         <p class="part">{role.part.label}</p>
         <Wants role={role} player={@players.get(at)} sleeper={night.sleeper}/>
-        <MatchButton night={night} dream_index={index} position={at} is_for_reading={is_for_reading}/>
+        <MatchButton
+          night={night}
+          dream_index={index}
+          position={at}
+          is_for_reading={is_for_reading}
+        />
         <Forecast role={role} player={@players.get(at)} sleeper={night.sleeper}/>
       </li>
     }

@@ -58,7 +58,11 @@ pub view MatchButton(night: Night, dream_index: Int, position: Int, is_for_readi
           if why_not(prop) is some(reason) {
             <span class="hitch">{reason}</span>
           } else {
-            <button class="small send-on" aria-label="Send on the {prop.name}" on.click={send_on(prop)}>
+            <button
+              class="small send-on"
+              aria-label="Send on the {prop.name}"
+              on.click={send_on(prop)}
+            >
               "Send on"
             </button>
           }

@@ -46,10 +46,17 @@ pub view MorningScene(night: Night) {
             "On to staging {next.number}"
           </a>
         }
-        <a class="button" class.primary={@is_won and @next is none} inert={game.pull_curtain.running} href="?">
+        <a
+          class="button"
+          class.primary={@is_won and @next is none}
+          inert={game.pull_curtain.running}
+          href="?"
+        >
           "Choose another sleeper"
         </a>
-        <button class.primary={not @is_won} on.click={game.start_over(night.staging())}>"Play this night again"</button>
+        <button class.primary={not @is_won} on.click={game.start_over(night.staging())}>
+          "Play this night again"
+        </button>
       </div>
     </div>
     <Album sleeper={@sleeper} current={@today.outcome}/>

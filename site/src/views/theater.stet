@@ -48,6 +48,8 @@ pub view Theater(night: Night) {
       </button>
     </div>
     // Send on closes its sheet, so a double click could haul a prop or raise the curtain behind it.
-    if game.settle.running { <div class="shield" on.mousedown={event.prevent_default()}></div> }
+    if game.settle.running {
+      <div class="shield" on.mousedown={event.prevent_default()}></div>
+    }
   </div>
 }
