@@ -121,6 +121,18 @@ pub fn Night.player_of(self, position: Int) -> Prop? { @players(@dream_index()).
 pub fn Night.hitch(self, position: Int, understudy: Prop) -> Hitch? {
   require 0 <= position < marks
 
+  // The reason that the player is given is true, and a jam or a lack of moves is never missed.
+  spec replaced = @player_of(position)
+  spec is_waiting = @phase == :changing and not @stage.props.has(understudy)
+  spec is_jammed = replaced is not none and replaced == @staging().jammed()
+  claim (result == :not_changing) == (@phase != :changing)
+  claim (result == :already_onstage) == (@phase == :changing and @stage.props.has(understudy))
+  claim (result is some(:player_jammed(_))) == (is_waiting and is_jammed)
+  claim (result == :too_few_moves)
+    == (is_waiting
+      and not is_jammed
+      and @stage.swap_cost(replaced, understudy) > @stage.moves_left())
+
   if @phase != :changing { return :not_changing }
   if @stage.props.has(understudy) { return :already_onstage }
   player = @player_of(position)
@@ -149,6 +161,15 @@ pub fn Night.send_on(edit self, position: Int, understudy: Prop) {
   }
 
   claim @phase == old @phase and @stage.leftovers == old @stage.leftovers
+
+  // It's only for a prop in the wings, during a change.
+  claim if succeeds {
+    @phase == :changing and not (old @stage.props).has(understudy)
+  }
+
+  // A press never costs more than two moves, or changes what a dream that has played cost.
+  claim @stage.moves_left() >= old @stage.moves_left() - 2
+  claim every index in 0..@scenes.size { @moves_before(index) == (old self).moves_before(index) }
 
   if @hitch(position, understudy) is some(hitch) { fail hitch }
   @stage.swap(@player_of(position), understudy)

@@ -127,12 +127,13 @@ pub fn Stage.swap(edit self, leaving: Prop?, coming: Prop) {
 }
 
 fn toggle(edit list: List<Prop>, prop: Prop) {
+  proved require has_no_repeats(list)
   claim every other: Prop {
     list.has(other) == ((old list).has(other) != (other == prop))
   }
 
-  claim list.size <= old list.size + Int(not old list.has(prop))
-  claim if has_no_repeats(old list) { has_no_repeats(list) }
+  claim list.size == old list.size + if old list.has(prop) { -1 } else { 1 }
+  claim has_no_repeats(list)
 
-  if list.has(prop) { list.retain(other => other != prop) } else { list.push(prop) }
+  if list.find(prop) is some(at) { _ = list.remove(at) } else { list.push(prop) }
 }
