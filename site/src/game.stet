@@ -81,11 +81,17 @@ pub action pull_curtain(staging: Staging) {
 
   shown = @book.night_of(staging)
   @saved.change(it => it.pull_curtain(shown)) catch OutOfDate(_) { catch_up() }
-  await next_draw()
-  Window.scroll_into_view("top-of-scene")
+  await show_scene()
 
   // The pause keeps a double click from throwing away a dream or a whole scene change.
   await sleep(600ms)
+}
+
+// If there's no room for both the dream's title and the stage, the stage wins.
+pub fn show_scene() {
+  await next_draw()
+  Window.scroll_into_view("top-of-scene")
+  Window.scroll_into_view("scene")
 }
 
 pub action start_over(staging: Staging) {

@@ -31,6 +31,7 @@ pub view Scene(night: Night) {
   live players = night.players(night.dream_index())
 
   <svg
+    id="scene"
     class="scene {night.phase.name}"
     viewBox="0 0 960 420"
     role="img"

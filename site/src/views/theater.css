@@ -28,7 +28,7 @@ h2 { font-size: 1.5rem }
   rotate: -1deg;
 }
 
-@media (max-width: 46rem) {
+@media (max-width: 46rem), (max-width: 72rem) and (max-height: 28rem) {
   .coaching { position: static; margin-top: .6rem; font-size: .95rem; rotate: none }
 }
 
@@ -40,8 +40,17 @@ h2 { font-size: 1.5rem }
 }
 
 @media (max-width: 72rem) {
-  .theater { display: flex; flex-direction: column }
+  .theater { --cues-room: 5rem; display: flex; flex-direction: column }
 
-  /* The margins keep a button that's tabbed to clear of the cues, and of the stage above. */
-  :is(.show, .aids) :global(button) { scroll-margin-bottom: 5rem }
+  /* The stage is never taller than the room between the dream's title and the cues. */
+  .stage { justify-self: center; width: min(100%, (100svh - var(--cues-room) - 3.4rem) * 960 / 420) }
+
+  /* The margins keep the stage, or a button that's tabbed to, clear of the cues. */
+  :is(.show, .aids) :global(:is(button, .scene)) { scroll-margin-bottom: var(--cues-room) }
+}
+
+/* On a phone that's held sideways, the stage needs all the height that it can get. */
+@media (max-width: 72rem) and (max-height: 28rem) {
+  h2 { font-size: 1.2rem }
+  .setting { font-size: .85rem }
 }

@@ -15,6 +15,13 @@ pub view Theater(night: Night) {
   live index = night.dream_index()
   live dream = night.dream(@index)
 
+  // A dream also opens when the player comes back to it.
+  task show_dream {
+    run while night.phase == :dreaming
+
+    await game.show_scene()
+  }
+
   <div class="theater">
     <CallSheet night={night}/>
     <section class="show">
