@@ -1,6 +1,6 @@
 // What the player sees when their play can't be saved.
-import test_tabs { BrowserTab, css, open_tab, role }
-import ./helpers { lies_within, open_on_touch_screen, window_of }
+import test_tabs { BrowserTab, css, open_tab, role, wait }
+import ./helpers { lies_within, open_on_touch_screen, pull_curtain, window_of }
 
 with test_tabs
 
@@ -50,4 +50,86 @@ test "a tab that stays unsaved after another has saved still says so" {
   expect nell.is_visible("1 move left") and nell.is_visible(notice)
   otto.reload()
   expect otto.is_visible("2 moves left") and not otto.is_visible(notice)
+}
+
+type Change = haul | send_on | pull_curtain | start_over
+type Meanwhile = nothing | dismissal | other_night_saved | same_night_saved | visit_to_lobby
+data Turn { meanwhile: Meanwhile, is_full: Bool, change: Change }
+
+// A dream has only the curtain to pull. Three turns can't reach the morning.
+fn make_change(tab: BrowserTab, change: Change) {
+  match change {
+    :haul if tab.is_visible("Raise the curtain") =>
+      tab.click(css(".tile[aria-label^='Haul the teapot']"))
+    :send_on
+        if tab.is_visible("Inspect The Boss: Wardrobe 10/10")
+          and tab.is_visible("3 moves left") => {
+      tab.click("Inspect The Boss: Wardrobe 10/10")
+      tab.click("Send on the rowboat")
+    }
+    :start_over if not tab.has_text(css(".running-total"), "0 so far") => {
+      tab.click("Start the night over")
+      tab.click("Start over")
+    }
+    else => pull_curtain(tab)
+  }
+
+  wait(1s)
+}
+
+test "whatever the player does, the screen shows what's saved or says that it isn't" (
+  turns: [Turn; 3],
+) {
+  set_time_limit(120s)
+  (tab, witness) = (open_tab("/?sleeper=nell"), open_tab("/?sleeper=nell"))
+  var is_alone = true
+  for turn in turns {
+    tab.set_storage_full(false)
+    match turn.meanwhile {
+      :nothing => {}
+      :dismissal => dismiss_if_possible(tab)
+      :other_night_saved => pull_curtain(open_tab("/?sleeper=otto"))
+      :same_night_saved => pull_curtain(witness)
+      :visit_to_lobby => {
+        tab.click("Stagehands of the Night")
+        tab.back()
+      }
+    }
+
+    if turn.meanwhile is :other_night_saved | :same_night_saved { is_alone = false }
+    tab.set_storage_full(turn.is_full)
+    make_change(tab, turn.change)
+    expect tab.is_visible(notice) or tab.texts(css("main")) == witness.texts(css("main"))
+    if is_alone and not turn.is_full { expect not tab.is_visible(notice) }
+  }
+}
+
+test "in any window, the notice is in sight and clear of the stage and the cues after any change" {
+  set_time_limit(120s)
+  size = each((320, 568), (390, 664), (568, 320), (844, 390), (1024, 600), (1280, 720))
+  tab = open_on_touch_screen("/?sleeper=nell", size)
+  tab.set_storage_full(true)
+
+  // The stage's foot is just above the cues, where the notice will need room.
+  (stage, cues) = (tab.bounding_box(css(".scene")), tab.bounding_box(css(".cues")))
+  tab.scroll_by(css("nav"), 0.0, if size.0 > 1152 { 0.0 } else { stage.y + stage.height - cues.y })
+  tab.tap(css(".actor[data-prop=wardrobe]"))
+  expect_told(tab, size)
+  for change in [Change.haul, :start_over, :send_on, :pull_curtain, :pull_curtain] {
+    make_change(tab, change)
+    expect_told(tab, size)
+  }
+}
+
+test "the notice stays in sight in the morning and in the lobby" {
+  set_time_limit(120s)
+  size = (390, 664)
+  tab = open_on_touch_screen("/?sleeper=nell", size)
+  for _ in 0..7 { pull_curtain(tab) }
+  tab.set_storage_full(true)
+  for control in ["Let Nell wake", "Choose another sleeper"] {
+    tab.tap(control)
+    wait(1s)
+    expect tab.is_visible(notice) and lies_within(tab.bounding_box(role(:alert)), window_of(size))
+  }
 }
