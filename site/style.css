@@ -18,8 +18,12 @@
   --gold: #f5c95c;
   --ink: #241a38;
   --radius: 10px;
+  --notice-room: 0rem;
   --font-heading: "Iowan Old Style", "Palatino Linotype", Palatino, Georgia, "Liberation Serif", serif;
 }
+
+/* The notice of unsaved play takes a strip at the window's foot, and the rest keeps above it. */
+:root:has(.unsaved) { --notice-room: 1.75rem; scroll-padding-bottom: var(--notice-room) }
 
 body { background: radial-gradient(120rem 50rem at 50% -10rem, #2d2158, transparent) no-repeat var(--background) }
 h1, h2, h3, p { margin: 0 }

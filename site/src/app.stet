@@ -41,6 +41,9 @@ view Page() {
         <Lobby/>
       }
     </main>
+    if game.is_unsaved {
+      <p class="unsaved" role="alert">"Your changes couldn't be saved on this device."</p>
+    }
     <dialog.ConfirmDialog/>
     <toasts.ToastList/>
     <tooltips.Tooltips/>

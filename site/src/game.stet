@@ -9,9 +9,11 @@ import ./rules/props { Prop }
 import ./rules/stage { Refusal }
 import ./story/stagings { Staging }
 
-live saved = storage.slot("stagehands", Logbook(), from_text: logbook.salvage)
+// Stet's own notice would cover the cues, and stay away once it's dismissed, so the page draws one.
+live saved = storage.slot("stagehands", Logbook(), from_text: logbook.salvage, shows_notice: false)
 
 pub live book = @saved.value
+pub live is_unsaved = @saved.has_failed
 
 // This reads the same save without salvaging it, just to find out whether anything was lost.
 live whole_save = storage.slot("stagehands", Logbook())

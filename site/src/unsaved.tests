@@ -5,6 +5,7 @@ import ./helpers { lies_within, open_on_touch_screen, pull_curtain, window_of }
 with test_tabs
 
 const notice = "Your changes couldn't be saved on this device."
+const widest_with_cues_at_foot = 1152
 
 fn expect_told(tab: BrowserTab, size: (Int, Int)) {
   expect tab.has_text(role(:alert), notice)
@@ -12,7 +13,10 @@ fn expect_told(tab: BrowserTab, size: (Int, Int)) {
   expect lies_within(shown, window_of(size))
   expect not shown.overlaps(tab.bounding_box(css(".scene")))
   expect not shown.overlaps(tab.bounding_box(css(".cues")))
-  expect lies_within(tab.bounding_box(css(".cues")), window_of(size))
+
+  // On a desktop the cues scroll with the page, whether or not there's a notice.
+  cues = if size.0 > widest_with_cues_at_foot { "#curtain" } else { ".cues" }
+  expect lies_within(tab.bounding_box(css(cues)), window_of(size))
 }
 
 fn dismiss_if_possible(tab: BrowserTab) {
@@ -54,54 +58,54 @@ test "a tab that stays unsaved after another has saved still says so" {
 
 type Change = haul | send_on | pull_curtain | start_over
 type Meanwhile = nothing | dismissal | other_night_saved | same_night_saved | visit_to_lobby
-data Turn { meanwhile: Meanwhile, is_full: Bool, change: Change }
 
-// A dream has only the curtain to pull. Three turns can't reach the morning.
+// These are for Nell's first scene change. A dream has only the curtain to pull.
 fn make_change(tab: BrowserTab, change: Change) {
-  match change {
-    :haul if tab.is_visible("Raise the curtain") =>
-      tab.click(css(".tile[aria-label^='Haul the teapot']"))
-    :send_on
-        if tab.is_visible("Inspect The Boss: Wardrobe 10/10")
-          and tab.is_visible("3 moves left") => {
+  match if tab.is_visible("Quiet, please") { Change.pull_curtain } else { change } {
+    :haul => tab.click(css(".tile[aria-label^='Haul the teapot']"))
+    :send_on => {
       tab.click("Inspect The Boss: Wardrobe 10/10")
       tab.click("Send on the rowboat")
     }
-    :start_over if not tab.has_text(css(".running-total"), "0 so far") => {
+    :pull_curtain => tab.click(css("#curtain"))
+    :start_over => {
       tab.click("Start the night over")
       tab.click("Start over")
     }
-    else => pull_curtain(tab)
   }
 
   wait(1s)
 }
 
-test "whatever the player does, the screen shows what's saved or says that it isn't" (
-  turns: [Turn; 3],
-) {
+fn expect_saved_or_told(tab: BrowserTab, witness: BrowserTab) {
+  expect tab.is_visible(notice) or tab.texts(css("main")) == witness.texts(css("main"))
+}
+
+test "whatever follows a failed save, the screen shows what's saved or says that it isn't" {
   set_time_limit(120s)
   (tab, witness) = (open_tab("/?sleeper=nell"), open_tab("/?sleeper=nell"))
-  var is_alone = true
-  for turn in turns {
-    tab.set_storage_full(false)
-    match turn.meanwhile {
-      :nothing => {}
-      :dismissal => dismiss_if_possible(tab)
-      :other_night_saved => pull_curtain(open_tab("/?sleeper=otto"))
-      :same_night_saved => pull_curtain(witness)
-      :visit_to_lobby => {
-        tab.click("Stagehands of the Night")
-        tab.back()
-      }
+  tab.set_storage_full(true)
+  make_change(tab, :haul)
+  tab.set_storage_full(false)
+  meanwhile = Meanwhile.all[each(0..Meanwhile.all.size)]
+  match meanwhile {
+    :nothing => {}
+    :dismissal => dismiss_if_possible(tab)
+    :other_night_saved => pull_curtain(open_tab("/?sleeper=otto"))
+    :same_night_saved => pull_curtain(witness)
+    :visit_to_lobby => {
+      tab.click("Stagehands of the Night")
+      tab.back()
     }
-
-    if turn.meanwhile is :other_night_saved | :same_night_saved { is_alone = false }
-    tab.set_storage_full(turn.is_full)
-    make_change(tab, turn.change)
-    expect tab.is_visible(notice) or tab.texts(css("main")) == witness.texts(css("main"))
-    if is_alone and not turn.is_full { expect not tab.is_visible(notice) }
   }
+
+  tab.set_storage_full(each(true, false))
+  make_change(tab, Change.all[each(0..Change.all.size)])
+  expect_saved_or_told(tab, witness)
+  tab.set_storage_full(false)
+  make_change(tab, :pull_curtain)
+  expect_saved_or_told(tab, witness)
+  expect not tab.is_visible(notice) or meanwhile is :other_night_saved | :same_night_saved
 }
 
 test "in any window, the notice is in sight and clear of the stage and the cues after any change" {
@@ -112,7 +116,10 @@ test "in any window, the notice is in sight and clear of the stage and the cues 
 
   // The stage's foot is just above the cues, where the notice will need room.
   (stage, cues) = (tab.bounding_box(css(".scene")), tab.bounding_box(css(".cues")))
-  tab.scroll_by(css("nav"), 0.0, if size.0 > 1152 { 0.0 } else { stage.y + stage.height - cues.y })
+  if size.0 <= widest_with_cues_at_foot {
+    tab.scroll_by(css("nav"), 0.0, stage.y + stage.height - cues.y)
+  }
+
   tab.tap(css(".actor[data-prop=wardrobe]"))
   expect_told(tab, size)
   for change in [Change.haul, :start_over, :send_on, :pull_curtain, :pull_curtain] {

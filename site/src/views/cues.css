@@ -10,7 +10,7 @@ svg { flex: none; width: clamp(4.5rem, 10vw, 6.5rem) }
 .primary { flex-basis: 100%; min-height: 2.9rem; font-size: 1.05rem }
 
 @media (max-width: 72rem) {
-  .cues { position: sticky; z-index: 2; bottom: .4rem; flex-wrap: nowrap; gap: .35rem; align-self: stretch; padding: .5rem; background: var(--accent); box-shadow: 0 0 1.5rem #000 }
+  .cues { position: sticky; z-index: 2; bottom: calc(var(--notice-room) + .4rem); flex-wrap: nowrap; gap: .35rem; align-self: stretch; padding: .5rem; background: var(--accent); box-shadow: 0 0 1.5rem #000 }
   .moves { font-size: 1rem }
   .running-total { font-size: .75rem }
   .primary { flex-basis: auto; font-size: .95rem }

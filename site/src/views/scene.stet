@@ -76,13 +76,23 @@ view Mark(role: Role, position: Int) {
 view Actor(night: Night, prop: Prop, position: Size?) {
   live x = if position is some(at) { mark_x(at) } else { wing_x(prop) }
 
+  // The notice of unsaved play lifts the cues, which might then hide the stage.
+  action haul_off() {
+    restart if running
+
+    game.haul(night.staging(), prop)
+    if not game.is_unsaved { return }
+    await next_draw()
+    Window.scroll_into_view("scene")
+  }
+
   <g
     class="actor"
     role="presentation"
     class.onstage={position is not none}
     data-prop={prop.name}
     style.translate="{@x}px {floor_y}px"
-    on.click={if position is not none { game.haul(night.staging(), prop) }}
+    on.click={if position is not none { haul_off() }}
   >
     <g transform="scale({magnification(prop.scale)})">
       <ellipse rx="42" ry="4" fill="#241a38" opacity=".4"/>
