@@ -1,6 +1,6 @@
 // A sheet is often taller than a phone, and has to be usable without much scrolling.
-import test_tabs { css }
-import ./helpers { lies_within, open_on_touch_screen }
+import test_tabs { BrowserTab, css }
+import ./helpers { lies_within, open_on_touch_screen, play, window_of }
 
 with test_tabs
 
@@ -28,4 +28,55 @@ test "on a phone, a match opens with five props in sight, and Close is in sight 
   expect lies_within(tab.bounding_box("Close"), sheet)
   tab.tap("Close")
   expect tab.count(css("dialog")) == 0
+}
+
+test "so does the match for every role, in every dream" {
+  set_time_limit(120s)
+  tab = open_on_touch_screen("/?sleeper={each("nell", "otto", "juno")}", (360, 740))
+  for _ in 0..4 {
+    for position in 0..4 {
+      tab.press_in(css("#billing-{position}"), "enter")
+      fifth = tab.bounding_box(css("tbody tr:nth-child(5)"))
+      expect lies_within(fifth, tab.bounding_box(css("dialog")))
+      tab.press("escape")
+    }
+
+    play(tab, [[]])
+  }
+}
+
+test "a phone can still sort a match" {
+  tab = open_on_touch_screen("/?sleeper=juno", (360, 740))
+  tab.tap("Inspect The Hall Pass: Trumpet 7/10")
+  tab.type(css("dialog select"), "Prop, descending")
+  expect tab.texts(css(".candidate"))[..2] == ["Wardrobe", "Trumpet"]
+}
+
+fn open_each_sheet(size: (Int, Int)) -> BrowserTab {
+  tab = open_on_touch_screen("/?sleeper=juno", size)
+  tab.tap(each("How to play", "See the dreams ahead", "Inspect The Hall Pass: Trumpet 7/10"))
+  tab
+}
+
+test "Close stays in sight however far any sheet is scrolled" {
+  set_time_limit(120s)
+  size = each((320, 568), (740, 360), (1280, 600))
+  tab = open_each_sheet(size)
+  for distance in [0.0, 150.0, 5000.0] {
+    tab.scroll_by(css("dialog"), 0.0, distance)
+    close = tab.bounding_box("Close")
+    expect lies_within(close, tab.bounding_box(css("dialog")))
+      and lies_within(close, window_of(size))
+  }
+}
+
+test "a sheet's title hides no button that's tabbed back to" {
+  set_time_limit(120s)
+  tab = open_on_touch_screen("/?sleeper=juno", each((320, 568), (740, 360)))
+  tab.tap("See the dreams ahead")
+  tab.focus(css("dialog .cast:last-child > :last-child .billing"))
+  for _ in 0..15 {
+    tab.press("shift+tab")
+    expect not tab.bounding_box(css(":focus")).overlaps(tab.bounding_box(css("dialog header")))
+  }
 }
