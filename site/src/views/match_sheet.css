@@ -9,3 +9,17 @@
 .standing { display: flex; flex: 1; flex-wrap: wrap; align-items: center; justify-content: space-between; gap: 0 .6rem }
 .hitch { flex-basis: 100%; color: var(--muted-foreground); font-size: .8rem; font-style: italic }
 .send-on { border: 1px solid var(--gold); color: var(--gold); font-weight: 700 }
+
+/* At this width data_table makes each row a card, with a line for each cell. Two lines will do. */
+@media (max-width: 48rem) {
+  .scores :global(tbody tr) { align-items: center; gap: .1rem .4rem; padding: .4rem 0 }
+  .scores :global(tbody td) { order: 1; flex: 1 0 4.5rem; margin: 0; padding: 0; font-size: .8rem; line-height: 1.25 }
+  .scores :global(tbody td::before) { float: none; width: auto; margin: 0; font-size: .7rem; line-height: inherit }
+  .scores :global(tbody td:has(.total)) { flex: 0 0 2.2rem }
+
+  /* The name and the verdict fill the first line, and the points the second. */
+  .scores :global(tbody td:first-child) { order: 0; flex: 0 0 7.6rem; font-size: .9rem }
+  .scores :global(tbody td:last-child) { order: 0; flex: 1 0 calc(100% - 8.1rem) }
+  .scores :global(tbody td:last-child::before) { content: none }
+  .candidate, .points { white-space: nowrap }
+}

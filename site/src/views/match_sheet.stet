@@ -108,7 +108,7 @@ view ScoreTable(lines: List<ScoreLine>, sleeper: Sleeper, offer: view(Prop)) {
   ]
   live scores = data_table.table(lines, line => line.prop.name, @columns)
 
-  <data_table.Table table={@scores} label="Auditions">
+  <data_table.Table table={@scores} label="Auditions" class="scores">
     view cell(line, field) {
       match field {
         "prop" => <span class="candidate"><PropIcon prop={line.prop}/>{line.prop.label}</span>
