@@ -1,6 +1,6 @@
 // Props' names and scores have to stay whole, apart and in their places, at any width.
 import test_tabs { BrowserTab, css }
-import ./helpers { lies_within, open_on_touch_screen }
+import ./helpers { lies_within, open_on_touch_screen, pull_curtain }
 
 with test_tabs
 
@@ -27,4 +27,36 @@ test "Juno 6's match buttons hold their names, scores and magnifiers, on a small
   for target in [css("dialog .cast:last-child > :last-child"), "Close"] {
     expect lies_within(tab.bounding_box(target), tab.bounding_box(css("dialog")))
   }
+}
+
+// Common widths, and those on each side of a change in the layout.
+const widths: List<Int> = [
+  320, 352, 353, 360, 390, 568, 736, 737, 768, 769, 844, 897, 1152, 1153, 1440,
+]
+
+fn at_every_width(tab: BrowserTab, check: fn(BrowserTab)) {
+  for width in widths {
+    tab.resize(width, 640)
+    check(tab)
+  }
+}
+
+test "the longest name and score fit their button at any width, wherever the button is" {
+  set_time_limit(120s)
+  tab = open_on_touch_screen("/?sleeper=juno&staging=3", (320, 640))
+  expect tab.texts(css(".billing")).has("Lighthouse 7/10")
+  if each(true, false) { pull_curtain(tab) }
+  tab.tap("See the dreams ahead")
+  expect tab.texts(css("dialog .billing")).has("Lighthouse 10/10")
+  at_every_width(tab, expect_match_buttons_fit)
+}
+
+test "a match's names, points and verdicts keep to their own cells at any width" {
+  set_time_limit(120s)
+  tab = open_on_touch_screen("/?sleeper=juno", (320, 640))
+  tab.tap("Inspect The Hall Pass: Trumpet 7/10")
+  at_every_width(tab, shown => {
+    expect_each_within(shown, ".candidate, .points, .total, .standing", "td")
+    expect not shown.overflows_horizontally(css("html, dialog, .scores, td"))
+  })
 }
