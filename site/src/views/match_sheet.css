@@ -1,4 +1,4 @@
-.billing { justify-content: space-between; width: 100%; font-weight: 700 }
+.billing { justify-content: space-between; width: 100%; font-weight: 700; text-align: start; white-space: normal }
 .candidate { --icon-size: 1.7rem; display: inline-flex; vertical-align: middle; align-items: center; gap: .5rem; font-weight: 700 }
 .points { font-weight: 700 }
 .nothing { color: var(--muted-foreground); font-weight: 400 }
@@ -9,6 +9,11 @@
 .standing { display: flex; flex: 1; flex-wrap: wrap; align-items: center; justify-content: space-between; gap: 0 .6rem }
 .hitch { flex-basis: 100%; color: var(--muted-foreground); font-size: .8rem; font-style: italic }
 .send-on { border: 1px solid var(--gold); color: var(--gold); font-weight: 700 }
+
+/* In a narrow card the score goes under the name, and the button stays as tall as it was. */
+@media (max-width: 56rem) {
+  .billing { gap: .2rem; padding-inline: .4rem; line-height: 1.05 }
+}
 
 /* At this width data_table makes each row a card, with a line for each cell. Two lines will do. */
 @media (max-width: 48rem) {
