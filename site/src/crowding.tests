@@ -1,5 +1,5 @@
 // Props' names and scores have to stay whole, apart and in their places, at any width.
-import test_tabs { BrowserTab, css }
+import test_tabs { BoundingBox, BrowserTab, css }
 import ./helpers { lies_within, open_on_touch_screen, pull_curtain }
 
 with test_tabs
@@ -59,4 +59,19 @@ test "a match's names, points and verdicts keep to their own cells at any width"
     expect_each_within(shown, ".candidate, .points, .total, .standing", "td")
     expect not shown.overflows_horizontally(css("html, dialog, .scores, td"))
   })
+}
+
+fn expect_names_apart(tab: BrowserTab) {
+  names = tab.bounding_boxes(css(".tile b"))
+  for at, name in names {
+    with_space = BoundingBox { ..name, x: name.x - 4.0, width: name.width + 8.0 }
+    expect not names[at + 1..].any(other => other.overlaps(with_space))
+  }
+}
+
+test "the names on Juno's comfort shelf are apart on a small phone, held either way" {
+  set_time_limit(120s)
+  tab = open_on_touch_screen("/?sleeper=juno", each((320, 568), (740, 360)))
+  expect tab.texts(css(".shelf[data-feeling=comfort] b")) == ["Suitcase", "Lighthouse", "Rowboat"]
+  expect_names_apart(tab)
 }
