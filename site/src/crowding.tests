@@ -75,3 +75,16 @@ test "the names on Juno's comfort shelf are apart on a small phone, held either 
   expect tab.texts(css(".shelf[data-feeling=comfort] b")) == ["Suitcase", "Lighthouse", "Rowboat"]
   expect_names_apart(tab)
 }
+
+test "on every shelf, at any width, each name is whole, in its tile and apart from the others" {
+  set_time_limit(120s)
+  tab = open_on_touch_screen("/?sleeper={each("nell", "otto", "juno")}", (320, 640))
+  at_every_width(tab, shown => {
+    expect_names_apart(shown)
+    expect_each_within(shown, ".tile b", ".tile")
+    expect not shown.overflows_horizontally(css("html, .tile b"))
+
+    // A name that's broken in two is taller than this, and one that's shrunk to fit is shorter.
+    expect shown.bounding_boxes(css(".tile b")).all(name => 13.0 < name.height < 20.0)
+  })
+}
