@@ -1,5 +1,6 @@
-.wings { display: grid; grid-template-columns: repeat(4, minmax(0, 1fr)); gap: .5rem }
-.shelf { display: grid; grid-template-columns: repeat(3, minmax(0, 1fr)); grid-template-rows: auto 1fr; gap: .25rem 2px }
+/* A tile is never narrower than its name, and a shelf that then doesn't fit starts a new row. */
+.wings { display: flex; flex-wrap: wrap; gap: .5rem }
+.shelf { display: grid; flex: 1 1 22%; grid-template-columns: repeat(3, 1fr); grid-template-rows: auto 1fr; gap: .25rem 2px }
 h3 { grid-column: 1 / -1; color: var(--feeling); border-bottom: 2px solid var(--feeling) }
 
 .tile {
@@ -20,13 +21,14 @@ h3 { grid-column: 1 / -1; color: var(--feeling); border-bottom: 2px solid var(--
 
 .tile:hover { background: var(--accent) }
 .tile.onstage { border-color: var(--feeling); background: var(--muted) }
+.tile > :global(svg) { max-width: 100% }
 .tile :global(svg) { transform-origin: bottom; transition: rotate .2s, opacity .2s }
 .tile:hover :global(svg) { rotate: -5deg }
 .small-prop :global(svg) { scale: .68 }
 .medium-prop :global(svg) { scale: .85 }
 .stuck :global(svg) { opacity: .5 }
 .needed { position: absolute; top: 1rem; left: .15rem; color: var(--gold) }
-b { font-size: .78rem }
+b { margin-inline: 1px; font-size: .78rem; white-space: nowrap }
 small { color: var(--muted-foreground); font-size: .68rem; letter-spacing: -.02em }
 
 em {
@@ -51,6 +53,11 @@ em {
 .tile .padlock :global(svg) { width: .8rem; height: .8rem; scale: 1 }
 
 @media (max-width: 46rem) {
-  .wings { grid-template-columns: repeat(2, minmax(0, 1fr)) }
+  .shelf { flex-basis: 40% }
   b { font-size: .66rem }
+}
+
+@media (max-width: 22rem) {
+  .shelf { flex-basis: 100% }
+  b { font-size: .78rem }
 }
