@@ -27,3 +27,8 @@ h3 { font-size: 1.08rem; line-height: 1.15 }
 @media (max-width: 46rem) {
   .cast { grid-template-columns: repeat(2, minmax(0, 1fr)) }
 }
+
+/* Only enlarged text makes a phone this narrow. */
+@media (max-width: 19rem) {
+  .cast { grid-template-columns: minmax(0, 1fr) }
+}

@@ -21,3 +21,8 @@ footer { margin-top: auto }
 @media (max-width: 46rem) {
   .beats { grid-template-columns: repeat(2, minmax(0, 1fr)) }
 }
+
+/* Only enlarged text makes a phone this narrow. */
+@media (max-width: 19rem) {
+  .beats { grid-template-columns: minmax(0, 1fr) }
+}

@@ -27,7 +27,7 @@ header {
 header ~ :global(* :is(button, select)) { scroll-margin-top: 5rem }
 
 @media (max-width: 48rem) {
-  .page-sheet { --inset: 14px }
+  .page-sheet { --inset: .875rem }
   h2 { font-size: 1.25rem }
   header button { margin-right: -6px }
 }
