@@ -140,3 +140,16 @@ test "the notice stays in sight in the morning and in the lobby" {
     expect tab.is_visible(notice) and lies_within(tab.bounding_box(role(:alert)), window_of(size))
   }
 }
+
+test "a night that's opened while play is unsaved has its stage clear of the notice" {
+  set_time_limit(120s)
+  size = each((320, 480), (844, 390))
+  tab = open_on_touch_screen("/?sleeper=nell", size)
+  tab.set_storage_full(true)
+  for control in ["Haul the wardrobe off", "Stagehands of the Night", "Begin Otto's night"] {
+    tab.tap(control)
+    wait(1s)
+  }
+
+  expect_told(tab, size)
+}

@@ -22,6 +22,11 @@ pub view Theater(night: Night) {
     await game.show_scene()
   }
 
+  // In a short window, a night would otherwise open with its stage under the notice.
+  task clear_notice {
+    if game.is_unsaved { await game.show_scene() }
+  }
+
   <div class="theater">
     <CallSheet night={night}/>
     <section class="show">
