@@ -1,13 +1,11 @@
 import test_tabs { BrowserTab, css, open_tab, wait }
 import ./art/theater_art { outline }
-import ./helpers { play, pull_curtain }
+import ./helpers { open_nell, play, pull_curtain, read_save, write_save }
 
 with test_tabs
 
-fn visit_nell() -> BrowserTab { open_tab("/?sleeper=nell") }
-
 test "hauling takes moves, a fourth is refused, and hauling back returns one" {
-  tab = visit_nell()
+  tab = open_nell()
   expect tab.texts(css(".tile.onstage b")) == ["Teapot", "Wardrobe"]
   for label in ["wardrobe off", "moon on", "drum on", "radio on"] { tab.click("Haul the {label}") }
   expect tab.is_visible("No moves left. Haul something back, or raise the curtain.")
@@ -20,7 +18,7 @@ test "hauling takes moves, a fourth is refused, and hauling back returns one" {
 }
 
 test "a fifth prop is refused, and costs nothing" {
-  tab = visit_nell()
+  tab = open_nell()
   for label in ["moon on", "drum on", "radio on"] { tab.click("Haul the {label}") }
   expect tab.is_visible("The stage holds four props. Haul one off first.")
   expect tab.texts(css(".moves")) == ["1 move left"]
@@ -32,7 +30,7 @@ fn is_drawn_at(tab: BrowserTab, prop: Str, x: Int) -> Bool {
 }
 
 test "the cards and the stage follow the cast as props come and go" {
-  tab = visit_nell()
+  tab = open_nell()
   expect tab.texts(css(".billing")) == ["Wardrobe 10/10", "Teapot 2/10", "Nobody", "Nobody"]
   expect tab.texts(css(".met")) == ["huge", "boxy", "dread"]
   expect is_drawn_at(tab, "wardrobe", 156) and is_drawn_at(tab, "teapot", 372)
@@ -48,7 +46,7 @@ test "the cards and the stage follow the cast as props come and go" {
 }
 
 test "a dream tells what each prop did, and the memory or the flop that came of it" {
-  tab = visit_nell()
+  tab = open_nell()
   for label in ["wardrobe off", "trumpet on"] { tab.click("Haul the {label}") }
   tab.click("Raise the curtain")
   wait(4s)
@@ -63,7 +61,7 @@ test "a dream tells what each prop did, and the memory or the flop that came of 
 }
 
 test "props can't be moved in a dream, and are still there after it, with three new moves" {
-  tab = visit_nell()
+  tab = open_nell()
   tab.click("Haul the moon on")
   pull_curtain(tab)
   tab.click(css(".actor[data-prop=moon]"))
@@ -74,7 +72,7 @@ test "props can't be moved in a dream, and are still there after it, with three 
 }
 
 test "a double click on the curtain skips nothing" {
-  tab = visit_nell()
+  tab = open_nell()
   tab.double_click("Raise the curtain")
   wait(1s)
   tab.double_click("Change the scene")
@@ -82,7 +80,7 @@ test "a double click on the curtain skips nothing" {
 }
 
 test "a well-run night ends in the breakthrough, and can be played again" {
-  tab = visit_nell()
+  tab = open_nell()
   play(tab, [["wardrobe off"], [], ["trumpet on"], ["rowboat on"]])
   expect tab.texts(css(".morning h2")) == ["Her name on the drawing"]
   expect tab.texts(css(".echoes b")) == ["Gran's kitchen", "The stolen solo", "Her first bridge"]
@@ -92,14 +90,14 @@ test "a well-run night ends in the breakthrough, and can be played again" {
 }
 
 test "a night that stirs nothing ends in a morning that cites nothing" {
-  tab = visit_nell()
+  tab = open_nell()
   play(tab, [["wardrobe off"], ["teapot off"], [], []])
   expect tab.texts(css(".morning h2")) == ["Five past nine"]
   expect tab.count(css(".echoes b, .thought")) == 0
 }
 
 test "a mixed night's morning tells and draws only the memories that led it" {
-  tab = visit_nell()
+  tab = open_nell()
   play(tab, [[], [], [], ["candle on"]])
   expect tab.texts(css(".morning h2")) == ["Next slide, please"]
   expect tab.texts(css(".echoes b")) == ["Hide-and-seek", "The party nobody came to"]
@@ -116,7 +114,7 @@ test "a mixed night's morning tells and draws only the memories that led it" {
 }
 
 test "the morning gives each cited memory its own echo, picture and color" {
-  tab = visit_nell()
+  tab = open_nell()
   play(tab, [["wardrobe off"], [], ["trumpet on"], ["rowboat on"]])
   expect tab.texts(css(".echoes span")) == [
     "She warms the pot first, and works out how to tell it plainly.",
@@ -132,7 +130,7 @@ test "the morning gives each cited memory its own echo, picture and color" {
 }
 
 test "inspecting a match shows every prop's points, and why it did or didn't get the part" {
-  tab = visit_nell()
+  tab = open_nell()
   for label in ["radio on", "candle on"] { tab.click("Haul the {label}") }
   tab.click("Inspect The Fire Escape: Candle 2/10")
   expect tab.texts(css(".candidate"))[..5] == ["Candle", "Radio", "Teapot", "Wardrobe", "Bicycle"]
@@ -186,7 +184,7 @@ test "the shelves and the call sheet give this sleeper's associations" {
 }
 
 test "the call sheet ticks off a memory once its dream has played, and not before" {
-  tab = visit_nell()
+  tab = open_nell()
   tab.click("Haul the trumpet on")
   expect tab.texts(css(".needs b")) == ["Gran's kitchen", "The stolen solo", "Her first bridge"]
   expect tab.count(css(".stirred")) == 0 and tab.count(css(".needed")) == 3
@@ -199,7 +197,7 @@ test "the call sheet ticks off a memory once its dream has played, and not befor
 }
 
 test "the running order keeps a played dream's cast, and forecasts the rest" {
-  tab = visit_nell()
+  tab = open_nell()
   play(tab, [[]])
   tab.click("Haul the wardrobe off")
   tab.click("See the dreams ahead")
@@ -225,7 +223,7 @@ test "each sleeper's night is kept, through a visit to another and a reload" {
 }
 
 test "a morning is counted once, and only for its own sleeper" {
-  tab = visit_nell()
+  tab = open_nell()
   for _ in 0..2 {
     play(tab, [["wardrobe off"], [], ["trumpet on"], ["rowboat on"]])
     tab.click("Play this night again")
@@ -237,7 +235,7 @@ test "a morning is counted once, and only for its own sleeper" {
 }
 
 test "starting over in the middle of a night asks first" {
-  tab = visit_nell()
+  tab = open_nell()
   play(tab, [[]])
   tab.click("Start the night over")
   tab.click("Cancel")
@@ -248,7 +246,7 @@ test "starting over in the middle of a night asks first" {
 }
 
 test "starting over in one head leaves the other nights, and the album, as they were" {
-  (nell, otto) = (visit_nell(), open_tab("/?sleeper=otto"))
+  (nell, otto) = (open_nell(), open_tab("/?sleeper=otto"))
   play(otto, [[]])
   otto.click("Start the night over")
 
@@ -277,7 +275,7 @@ test "no control in one head reaches into another" {
 }
 
 test "two tabs share one crew, and don't get six moves" {
-  (first, second) = (visit_nell(), visit_nell())
+  (first, second) = (open_nell(), open_nell())
   first.click("Haul the wardrobe off")
   second.click("Haul the moon on")
   first.click("Haul the drum on")
@@ -287,10 +285,9 @@ test "two tabs share one crew, and don't get six moves" {
 }
 
 test "a save that breaks the rules is set aside" {
-  tab = visit_nell()
+  tab = open_nell()
   tab.click("Haul the moon on")
-  saved = tab.stored(:local, "stagehands") else panic("nothing was saved")
-  tab.store(:local, "stagehands", saved.replace(`"moved":["moon"]`, `"moved":[]`))
+  write_save(tab, read_save(tab).replace(`"moved":["moon"]`, `"moved":[]`))
   tab.reload()
   expect tab.texts(css(".tile.onstage b")) == ["Teapot", "Wardrobe"]
 }
@@ -300,7 +297,7 @@ test "an address that names nobody opens the lobby" {
 }
 
 test "the prompter speaks when asked, follows the hauls, and is quiet again in the next change" {
-  tab = visit_nell()
+  tab = open_nell()
   tab.click("Ask the prompter")
   expect tab.is_visible("Psst. Try it with just the teapot onstage.")
   tab.click("Haul the wardrobe off")
@@ -312,7 +309,7 @@ test "the prompter speaks when asked, follows the hauls, and is quiet again in t
 }
 
 test "the rules open and close, and the coaching note goes after the first change" {
-  tab = visit_nell()
+  tab = open_nell()
   tab.click("How to play")
   expect tab.is_visible("The roles choose in order.")
   for topic in ["Send on", "six stagings", "jammed prop", "Meet par", "crew's report"] {
@@ -327,7 +324,7 @@ test "the rules open and close, and the coaching note goes after the first chang
 }
 
 test "the morning can't be thrown away in the moment that it appears" {
-  tab = visit_nell()
+  tab = open_nell()
   play(tab, [[], [], []])
   pull_curtain(tab)
   tab.click("Let Nell wake")
@@ -336,7 +333,7 @@ test "the morning can't be thrown away in the moment that it appears" {
 }
 
 test "nor can it be left by a link in that moment" {
-  tab = visit_nell()
+  tab = open_nell()
   play(tab, [[], [], []])
   pull_curtain(tab)
   tab.click("Let Nell wake")
@@ -362,7 +359,7 @@ test "every screen fits a phone, and the morning opens at its picture" {
 }
 
 test "a prop stirs its own feeling, and not its role's" {
-  tab = visit_nell()
+  tab = open_nell()
   play(tab, [["wardrobe off"]])
   tab.click("Haul the rowboat on")
   expect tab.is_visible("Inspect The Great Eel: Rowboat 7/10")
@@ -402,7 +399,7 @@ test "each dream hangs its own backdrop, and chalks out what its roles want" {
 }
 
 test "a match of exactly six is marked as convincing, and one of five isn't" {
-  tab = visit_nell()
+  tab = open_nell()
   tab.click("See the dreams ahead")
   tab.click("Inspect The Last Dry Spot: Teapot 10/10")
   expect tab.texts(css(".convincing")) == ["10", "6"]

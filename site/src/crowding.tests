@@ -1,6 +1,6 @@
 // Props' names and scores have to stay whole, apart and in their places, at any width.
 import test_tabs { BoundingBox, BrowserTab, css }
-import ./helpers { lies_within, open_on_touch_screen, pull_curtain }
+import ./helpers { lies_within, open_in_window, pull_curtain }
 
 with test_tabs
 
@@ -19,7 +19,7 @@ fn expect_match_buttons_fit(tab: BrowserTab) {
 
 test "Juno 6's match buttons hold their names, scores and magnifiers, on a small phone" {
   set_time_limit(120s)
-  tab = open_on_touch_screen("/?sleeper=juno&staging=6", (each(320, 360, 375), 640))
+  tab = open_in_window("/?sleeper=juno&staging=6", (each(320, 360, 375), 640))
   tab.tap("See the dreams ahead")
   expect tab.texts(css("dialog .billing"))[..2] == ["Overcoat 7/10", "Lighthouse 5/10"]
   expect_match_buttons_fit(tab)
@@ -43,7 +43,7 @@ fn at_every_width(tab: BrowserTab, check: fn(BrowserTab)) {
 
 test "the longest name and score fit their button at any width, wherever the button is" {
   set_time_limit(120s)
-  tab = open_on_touch_screen("/?sleeper=juno&staging=3", (320, 640))
+  tab = open_in_window("/?sleeper=juno&staging=3", (320, 640))
   expect tab.texts(css(".billing")).has("Lighthouse 7/10")
   if each(true, false) { pull_curtain(tab) }
   tab.tap("See the dreams ahead")
@@ -53,7 +53,7 @@ test "the longest name and score fit their button at any width, wherever the but
 
 test "a match's names, points and verdicts keep to their own cells at any width" {
   set_time_limit(120s)
-  tab = open_on_touch_screen("/?sleeper=juno", (320, 640))
+  tab = open_in_window("/?sleeper=juno", (320, 640))
   tab.tap("Inspect The Hall Pass: Trumpet 7/10")
   at_every_width(tab, shown => {
     expect_each_within(shown, ".candidate, .points, .total, .standing", "td")
@@ -71,14 +71,14 @@ fn expect_names_apart(tab: BrowserTab) {
 
 test "the names on Juno's comfort shelf are apart on a small phone, held either way" {
   set_time_limit(120s)
-  tab = open_on_touch_screen("/?sleeper=juno", each((320, 568), (740, 360)))
+  tab = open_in_window("/?sleeper=juno", each((320, 568), (740, 360)))
   expect tab.texts(css(".shelf[data-feeling=comfort] b")) == ["Suitcase", "Lighthouse", "Rowboat"]
   expect_names_apart(tab)
 }
 
 test "on every shelf, at any width, each name is whole, in its tile and apart from the others" {
   set_time_limit(120s)
-  tab = open_on_touch_screen("/?sleeper={each("nell", "otto", "juno")}", (320, 640))
+  tab = open_in_window("/?sleeper={each("nell", "otto", "juno")}", (320, 640))
   at_every_width(tab, shown => {
     expect_names_apart(shown)
     expect_each_within(shown, ".tile b", ".tile")

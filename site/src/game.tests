@@ -1,31 +1,25 @@
 import test_tabs { BrowserTab, css, open_tab }
-import ./helpers { damage_notice, lobby_with }
+import ./helpers { damage_notice, lobby_with, open_nell, pull_curtain, read_save, write_save }
 import ./story/sleepers { Sleeper }
 
 with test_tabs
 
-fn nell_after(pulls: Int, browser: Str = "tab") -> BrowserTab {
-  tab = open_tab("/?sleeper=nell", browser: browser)
-  for _ in 0..pulls { helpers.pull_curtain(tab) }
-  tab
-}
-
 // Gives the tab another's save without telling it, as happens to one that's frozen.
 fn miss_save(tab: BrowserTab, other: BrowserTab) {
-  tab.store(:local, "stagehands", other.stored(:local, "stagehands"), is_heard: false)
+  write_save(tab, read_save(other), is_heard: false)
 }
 
 test "an old morning's button doesn't throw away the night that another tab has begun" {
-  tab = nell_after(8)
-  miss_save(tab, nell_after(4, browser: "other"))
+  tab = open_nell(pulls: 8)
+  miss_save(tab, open_nell(pulls: 4, browser: "other"))
   tab.click("Play this night again")
   tab.reload()
   expect tab.is_visible("Dream 3 of 4")
 }
 
 test "ending an old dream doesn't raise the curtain on the scene that another tab is setting" {
-  tab = nell_after(1)
-  miss_save(tab, nell_after(4, browser: "other"))
+  tab = open_nell(pulls: 1)
+  miss_save(tab, open_nell(pulls: 4, browser: "other"))
   tab.click("Change the scene")
   tab.reload()
   expect tab.is_visible("Dream 3 of 4") and tab.is_visible("Raise the curtain")
@@ -42,27 +36,27 @@ const controls: List<(Int, Text)> = [
 test "in a tab that's behind, every control just catches up, and says so" {
   set_time_limit(120s)
   (pulls, control) = controls[each(0..6)]
-  (tab, other) = (nell_after(pulls), nell_after(each(2, 3), browser: "other"))
+  (tab, other) = (open_nell(pulls: pulls), open_nell(pulls: each(2, 3), browser: "other"))
   miss_save(tab, other)
   tab.click(control)
   if control == "Start the night over" { tab.click("Start over") }
-  expect tab.stored(:local, "stagehands") == other.stored(:local, "stagehands")
+  expect read_save(tab) == read_save(other)
   expect tab.texts(css("main")) == other.texts(css("main"))
   expect tab.is_visible(caught_up)
 }
 
 test "in a tab that's behind, Send on just catches up too, and leaves its sheet open" {
-  (tab, other) = (nell_after(0), nell_after(0, browser: "other"))
+  (tab, other) = (open_nell(), open_nell(browser: "other"))
   tab.click("Inspect The Boss: Wardrobe 10/10")
   other.click("Haul the wardrobe off")
   miss_save(tab, other)
   tab.click("Send on the rowboat")
-  expect tab.stored(:local, "stagehands") == other.stored(:local, "stagehands")
+  expect read_save(tab) == read_save(other)
   expect tab.is_visible(caught_up) and tab.texts(css(".candidate"))[0] == "Teapot"
 }
 
 test "with no room to save, an understudy still goes on whole" {
-  tab = nell_after(0)
+  tab = open_nell()
   tab.set_storage_full(true)
   tab.click("Inspect The Boss: Wardrobe 10/10")
   tab.click("Send on the rowboat")
@@ -71,8 +65,8 @@ test "with no room to save, an understudy still goes on whole" {
 }
 
 test "a tab that's only behind on another sleeper plays on, and keeps that night too" {
-  (tab, otto) = (nell_after(0), open_tab("/?sleeper=otto", browser: "other"))
-  helpers.pull_curtain(otto)
+  (tab, otto) = (open_nell(), open_tab("/?sleeper=otto", browser: "other"))
+  pull_curtain(otto)
   miss_save(tab, otto)
   tab.click("Haul the moon on")
   expect tab.is_visible("2 moves left") and not tab.is_visible(caught_up)
@@ -81,31 +75,30 @@ test "a tab that's only behind on another sleeper plays on, and keeps that night
 }
 
 test "with no room to save, the page says so, and a night can still be played" {
-  tab = nell_after(1)
+  tab = open_nell(pulls: 1)
   tab.set_storage_full(true)
-  for _ in 0..7 { helpers.pull_curtain(tab) }
+  for _ in 0..7 { pull_curtain(tab) }
   expect tab.screen().contains("couldn't be saved")
   expect tab.texts(css(".morning h2")) == ["It's only a bridge"]
 }
 
 test "a tab that couldn't save plays on, and doesn't undo another's save" {
-  (tab, otto) = (nell_after(0), open_tab("/?sleeper=otto"))
+  (tab, otto) = (open_nell(), open_tab("/?sleeper=otto"))
   tab.set_storage_full(true)
-  helpers.pull_curtain(tab)
+  pull_curtain(tab)
   tab.set_storage_full(false)
   otto.click("Haul the moon on")
-  helpers.pull_curtain(tab)
+  pull_curtain(tab)
   expect tab.is_visible("Dream 2 of 4") and tab.screen().contains("couldn't be saved")
   otto.reload()
   expect otto.is_visible("2 moves left")
 }
 
 test "damage to Otto's night doesn't cost Nell's night or her album" {
-  tab = nell_after(8)
+  tab = open_nell(pulls: 8)
   tab.visit("/?sleeper=otto")
   tab.click("Haul the moon on")
-  text = tab.stored(:local, "stagehands") else panic("nothing was saved")
-  tab.store(:local, "stagehands", text.replace(`"moved":["moon"]`, `"moved":[]`))
+  write_save(tab, read_save(tab).replace(`"moved":["moon"]`, `"moved":[]`))
   tab.reload()
   tab.click("Haul the drum on")
   tab.visit("/?sleeper=nell")

@@ -1,4 +1,23 @@
-import test_tabs { BoundingBox, BrowserTab, css, open_blank_tab, wait }
+// What the page's tests share.
+import test_tabs { BoundingBox, BrowserTab, css, open_blank_tab, open_tab, wait }
+
+// Opens Nell's first staging, and pulls the curtain that many times without hauling anything. Tabs
+// share a save only if they're in the same browser.
+pub fn open_nell(pulls: Int = 0, browser: Str = "tab") -> BrowserTab {
+  tab = open_tab("/?sleeper=nell", browser: browser)
+  for _ in 0..pulls { pull_curtain(tab) }
+  tab
+}
+
+// This is for tests that measure the layout, so nothing is animated.
+pub fn open_in_window(address: Str, size: (Int, Int), has_touch_screen: Bool = true) -> BrowserTab {
+  tab = open_blank_tab()
+  if has_touch_screen { tab.add_touch_screen() }
+  tab.set_reduced_motion(true)
+  tab.resize(size.0, size.1)
+  tab.visit(address)
+  tab
+}
 
 // The wait outlasts the pause that guards against a double click.
 pub fn pull_curtain(tab: BrowserTab) {
@@ -15,23 +34,25 @@ pub fn play(tab: BrowserTab, changes: List<List<Text>>) {
   }
 }
 
+const save_key = "stagehands"
+
+pub fn read_save(tab: BrowserTab) -> Text {
+  tab.stored(:local, save_key) else panic("nothing was saved")
+}
+
+// The page takes this for another tab's save, unless it isn't heard, as by a tab that's frozen.
+pub fn write_save(tab: BrowserTab, save: Str, is_heard: Bool = true) {
+  tab.store(:local, save_key, save, is_heard: is_heard)
+}
+
 pub fn lobby_with(save: Str) -> BrowserTab {
   tab = open_blank_tab()
-  tab.store(:local, "stagehands", save)
+  write_save(tab, save)
   tab.visit("/")
   tab
 }
 
 pub const damage_notice = "Your save is damaged. Whatever couldn't be read begins afresh."
-
-pub fn open_on_touch_screen(address: Str, size: (Int, Int)) -> BrowserTab {
-  tab = open_blank_tab()
-  tab.add_touch_screen()
-  tab.set_reduced_motion(true)
-  tab.resize(size.0, size.1)
-  tab.visit(address)
-  tab
-}
 
 pub fn window_of(size: (Int, Int)) -> BoundingBox {
   BoundingBox { x: 0.0, y: 0.0, width: F64(size.0), height: F64(size.1) }

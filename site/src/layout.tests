@@ -1,19 +1,12 @@
 // In a narrow window the stage and the cues stay put while the rest scrolls, so they can hide
 // things.
-import test_tabs { BrowserTab, css, open_tab, wait }
-import ./helpers { play, pull_curtain }
+import test_tabs { BrowserTab, css, wait }
+import ./helpers { open_in_window, play, pull_curtain }
 
 with test_tabs
 
-fn open_at(width: Int, height: Int) -> BrowserTab {
-  tab = open_tab("/?sleeper=nell")
-  tab.set_reduced_motion(true)
-  tab.resize(width, height)
-  tab
-}
-
 test "tabbing to the first match in a narrow window brings it out from under the cues" {
-  tab = open_at(390, 700)
+  tab = open_in_window("/?sleeper=nell", (390, 700), has_touch_screen: false)
   for _ in 0..3 { tab.press("tab") }
   expect tab.is_focused("Inspect The Boss: Wardrobe 10/10")
   expect not tab.bounding_box(css(":focus")).overlaps(tab.bounding_box(css(".cues")))
@@ -22,8 +15,8 @@ test "tabbing to the first match in a narrow window brings it out from under the
 // A phone, a narrow window, a laptop's window at 200%, and the widest that has the cues at its
 // foot.
 fn open_each_size() -> BrowserTab {
-  (width, height) = each((390, 700), (730, 760), (640, 400), (1152, 700))
-  open_at(width, height)
+  size = each((390, 700), (730, 760), (640, 400), (1152, 700))
+  open_in_window("/?sleeper=nell", size, has_touch_screen: false)
 }
 
 fn expect_focus_in_sight(tab: BrowserTab) {
@@ -65,8 +58,7 @@ test "a refusal doesn't cover the moves that are left, or the curtain's button" 
 
 test "the longest total, the report, the lobby and the rules all fit a small phone" {
   set_time_limit(120s)
-  tab = open_at(each(320, 360), 640)
-  tab.visit("/?sleeper=juno&staging=6")
+  tab = open_in_window("/?sleeper=juno&staging=6", (each(320, 360), 640), has_touch_screen: false)
   cues_height = tab.bounding_box(css(".cues")).height
   play(tab, [["wardrobe off", "lighthouse off"], ["overcoat off", "bicycle on", "rowboat on"]])
   play(tab, [["rowboat off", "radio on", "wardrobe on"]])
@@ -85,8 +77,7 @@ test "the longest total, the report, the lobby and the rules all fit a small pho
 
 test "every Send on and every reason fits, on a phone that's held either way and on a desktop" {
   set_time_limit(120s)
-  tab = open_at(320, 640)
-  tab.visit("/?sleeper=juno")
+  tab = open_in_window("/?sleeper=juno", (320, 640), has_touch_screen: false)
   tab.press_in("Inspect The Hall Pass: Trumpet 7/10", "enter")
   for (width, height) in [(1280, 800), (844, 390), (780, 360), (667, 375), (360, 640), (320, 640)] {
     tab.resize(width, height)
@@ -104,7 +95,7 @@ test "every Send on and every reason fits, on a phone that's held either way and
 
 test "the second half of a double click on Send on doesn't press what was behind the sheet" {
   set_time_limit(120s)
-  tab = open_at(390, 700)
+  tab = open_in_window("/?sleeper=nell", (390, 700), has_touch_screen: false)
   tab.press_in("Inspect The Boss: Wardrobe 10/10", "enter")
   prop = each("Lighthouse", "Suitcase", "Rowboat", "Radio", "Drum")
   tab.double_click("Send on the {prop.lower_ascii()}")

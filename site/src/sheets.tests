@@ -1,12 +1,12 @@
 // A sheet is often taller than a phone, and has to be usable without much scrolling.
 import test_tabs { BrowserTab, css }
-import ./helpers { lies_within, open_on_touch_screen, play, window_of }
+import ./helpers { lies_within, open_in_window, play, window_of }
 
 with test_tabs
 
 test "on a phone, a match opens with five props in sight, and Close is in sight at the last" {
   set_time_limit(120s)
-  tab = open_on_touch_screen("/?sleeper=juno", (360, 740))
+  tab = open_in_window("/?sleeper=juno", (360, 740))
   tab.tap("Inspect The Hall Pass: Trumpet 7/10")
   sheet = tab.bounding_box(css("dialog"))
   expect tab.texts(css(".candidate, .points, .total, .verdict"))[..30] == [
@@ -32,7 +32,7 @@ test "on a phone, a match opens with five props in sight, and Close is in sight 
 
 test "so does the match for every role, in every dream" {
   set_time_limit(120s)
-  tab = open_on_touch_screen("/?sleeper={each("nell", "otto", "juno")}", (360, 740))
+  tab = open_in_window("/?sleeper={each("nell", "otto", "juno")}", (360, 740))
   for _ in 0..4 {
     for position in 0..4 {
       tab.press_in(css("#billing-{position}"), "enter")
@@ -46,14 +46,14 @@ test "so does the match for every role, in every dream" {
 }
 
 test "a phone can still sort a match" {
-  tab = open_on_touch_screen("/?sleeper=juno", (360, 740))
+  tab = open_in_window("/?sleeper=juno", (360, 740))
   tab.tap("Inspect The Hall Pass: Trumpet 7/10")
   tab.type(css("dialog select"), "Prop, descending")
   expect tab.texts(css(".candidate"))[..2] == ["Wardrobe", "Trumpet"]
 }
 
 fn open_each_sheet(size: (Int, Int)) -> BrowserTab {
-  tab = open_on_touch_screen("/?sleeper=juno", size)
+  tab = open_in_window("/?sleeper=juno", size)
   tab.tap(each("How to play", "See the dreams ahead", "Inspect The Hall Pass: Trumpet 7/10"))
   tab
 }
@@ -72,7 +72,7 @@ test "Close stays in sight however far any sheet is scrolled" {
 
 test "a sheet's title hides no button that's tabbed back to" {
   set_time_limit(120s)
-  tab = open_on_touch_screen("/?sleeper=juno", each((320, 568), (740, 360)))
+  tab = open_in_window("/?sleeper=juno", each((320, 568), (740, 360)))
   tab.tap("See the dreams ahead")
   tab.focus(css("dialog .cast:last-child > :last-child .billing"))
   for _ in 0..15 {

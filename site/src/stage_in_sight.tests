@@ -1,13 +1,13 @@
 // A dream is the picture that the player has worked for, so nothing may hide it as it opens.
 import test_tabs { BrowserTab, css, wait }
-import ./helpers { lies_within, open_on_touch_screen, pull_curtain, window_of }
+import ./helpers { lies_within, open_in_window, pull_curtain, window_of }
 
 with test_tabs
 
 test "on a phone that's held sideways, each of Nell's dreams opens with its cast in sight" {
   set_time_limit(120s)
   size = each((844, 390), (740, 360), (667, 375))
-  tab = open_on_touch_screen("/?sleeper=nell", size)
+  tab = open_in_window("/?sleeper=nell", size)
   tab.tap("Haul the wardrobe off")
   for cue in ["Change the scene", "Change the scene", "Change the scene", "Let Nell wake"] {
     pull_curtain(tab)
@@ -39,7 +39,7 @@ fn expect_dream_in_sight(tab: BrowserTab, size: (Int, Int)) {
 test "in any window, and wherever it was scrolled, a dream opens with the whole stage in sight" {
   set_time_limit(120s)
   size = windows[each(0..windows.size)]
-  tab = open_on_touch_screen("/?sleeper=juno", size)
+  tab = open_in_window("/?sleeper=juno", size)
   for scrolled in [0.0, 150.0, 400.0, 3000.0] {
     tab.scroll_by(css("nav"), 0.0, scrolled)
     pull_curtain(tab)
@@ -51,7 +51,7 @@ test "in any window, and wherever it was scrolled, a dream opens with the whole 
 test "so does a dream that the player comes back to" {
   set_time_limit(120s)
   size = windows[each(0..windows.size)]
-  tab = open_on_touch_screen("/?sleeper=juno", size)
+  tab = open_in_window("/?sleeper=juno", size)
   pull_curtain(tab)
   tab.tap("Stagehands of the Night")
   tab.tap("Go on with Juno's night")

@@ -1,6 +1,6 @@
 // The stagings, as they're played on the page.
 import test_tabs { BrowserTab, css, open_tab }
-import ./helpers { damage_notice, lobby_with, play, pull_curtain }
+import ./helpers { damage_notice, lobby_with, open_nell, play, pull_curtain, read_save, write_save }
 import ./plain_game { all_stagings }
 
 with test_tabs
@@ -8,7 +8,7 @@ with test_tabs
 const nell_3 = "/?sleeper=nell&staging=3"
 
 test "an address with no staging means the first, and one with an unknown staging opens the lobby" {
-  tab = open_tab("/?sleeper=nell")
+  tab = open_nell()
   tab.click("Haul the moon on")
   tab.visit("/?sleeper=nell&staging=1")
   expect tab.is_visible("Staging 1") and tab.is_visible("2 moves left")
@@ -36,7 +36,7 @@ test "Nell 3 opens on the forest, and lists the dreams ahead in its own order" {
 }
 
 test "two of a sleeper's stagings keep their own nights, in two tabs, and share an album" {
-  (first, third) = (open_tab("/?sleeper=nell"), open_tab(nell_3))
+  (first, third) = (open_nell(), open_tab(nell_3))
   play(third, [[]])
   third.click("Start the night over")
   play(first, [[], [], [], []])
@@ -229,7 +229,7 @@ fn two_nights_and_a_best() -> Text {
   tab.click("Haul the moon on")
   tab.visit("/?sleeper=otto&staging=3")
   pull_curtain(tab)
-  tab.stored(:local, "stagehands") else panic("nothing was saved")
+  read_save(tab)
 }
 
 test "the lobby shows which stagings are under way, and no star for a best that's over par" {
@@ -309,7 +309,7 @@ test "the report marks the dream that left no way to finish, and names no memory
 
 test "a tab that missed another's saves plays on, and keeps that one's nights and best" {
   tab = open_tab("/?sleeper=nell&staging=2")
-  tab.store(:local, "stagehands", two_nights_and_a_best(), is_heard: false)
+  write_save(tab, two_nights_and_a_best(), is_heard: false)
   tab.click("Haul the moon off")
   tab.visit("/")
   expect progress_shown(tab)

@@ -1,6 +1,6 @@
 // Sending on an understudy from an inspected match, as it's done on the page.
 import test_tabs { BrowserTab, css, open_tab, wait }
-import ./helpers { play, pull_curtain }
+import ./helpers { open_nell, play, pull_curtain }
 
 with test_tabs
 
@@ -66,7 +66,7 @@ test "if nobody has the role, the understudy just comes on" {
 
 test "there's no Send on for a prop that's onstage, from the dreams ahead, or during a dream" {
   set_time_limit(120s)
-  tab = open_tab("/?sleeper=nell")
+  tab = open_nell()
   inspect(tab, "The Boss")
   for label in ["Wardrobe", "Teapot"] { expect offer_for(tab, label) == "Already onstage" }
   expect offer_for(tab, "Rowboat") == "Send on"
@@ -109,7 +109,7 @@ test "a row says if its prop wouldn't get the part, even one that nobody has" {
 }
 
 test "an understudy's moves count toward the star and in the report" {
-  tab = open_tab("/?sleeper=nell")
+  tab = open_nell()
   send_on(tab, "rowboat", "The Boss")
   expect tab.is_visible("Inspect The Boss: Rowboat 4/10")
   play(tab, [[], [], ["trumpet on"], []])

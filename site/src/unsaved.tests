@@ -1,6 +1,6 @@
 // What the player sees when their play can't be saved.
 import test_tabs { BrowserTab, css, open_tab, role, wait }
-import ./helpers { lies_within, open_on_touch_screen, pull_curtain, window_of }
+import ./helpers { lies_within, open_in_window, open_nell, pull_curtain, window_of }
 
 with test_tabs
 
@@ -26,7 +26,7 @@ fn dismiss_if_possible(tab: BrowserTab) {
 test "the notice leaves the cues clear, shows at each unsaved haul, and goes once they're saved" {
   set_time_limit(120s)
   size = each((390, 664), (844, 390))
-  tab = open_on_touch_screen("/?sleeper=nell", size)
+  tab = open_in_window("/?sleeper=nell", size)
   tab.set_storage_full(true)
   for (haul, moves) in [("wardrobe off", "2 moves left"), ("rowboat on", "1 move left")] {
     tab.tap("Haul the {haul}")
@@ -44,7 +44,7 @@ test "the notice leaves the cues clear, shows at each unsaved haul, and goes onc
 }
 
 test "a tab that stays unsaved after another has saved still says so" {
-  (nell, otto) = (open_tab("/?sleeper=nell"), open_tab("/?sleeper=otto"))
+  (nell, otto) = (open_nell(), open_tab("/?sleeper=otto"))
   nell.set_storage_full(true)
   nell.click("Haul the wardrobe off")
   dismiss_if_possible(nell)
@@ -83,7 +83,7 @@ fn expect_saved_or_told(tab: BrowserTab, witness: BrowserTab) {
 
 test "whatever follows a failed save, the screen shows what's saved or says that it isn't" {
   set_time_limit(120s)
-  (tab, witness) = (open_tab("/?sleeper=nell"), open_tab("/?sleeper=nell"))
+  (tab, witness) = (open_nell(), open_nell())
   tab.set_storage_full(true)
   make_change(tab, :haul)
   tab.set_storage_full(false)
@@ -111,7 +111,7 @@ test "whatever follows a failed save, the screen shows what's saved or says that
 test "in any window, the notice is in sight and clear of the stage and the cues after any change" {
   set_time_limit(120s)
   size = each((320, 568), (390, 664), (568, 320), (844, 390), (1024, 600), (1280, 720))
-  tab = open_on_touch_screen("/?sleeper=nell", size)
+  tab = open_in_window("/?sleeper=nell", size)
   tab.set_storage_full(true)
 
   // The stage's foot is just above the cues, where the notice will need room.
@@ -131,7 +131,7 @@ test "in any window, the notice is in sight and clear of the stage and the cues 
 test "the notice stays in sight in the morning and in the lobby" {
   set_time_limit(120s)
   size = (390, 664)
-  tab = open_on_touch_screen("/?sleeper=nell", size)
+  tab = open_in_window("/?sleeper=nell", size)
   for _ in 0..7 { pull_curtain(tab) }
   tab.set_storage_full(true)
   for control in ["Let Nell wake", "Choose another sleeper"] {
@@ -144,7 +144,7 @@ test "the notice stays in sight in the morning and in the lobby" {
 test "a night that's opened while play is unsaved has its stage clear of the notice" {
   set_time_limit(120s)
   size = each((320, 480), (844, 390))
-  tab = open_on_touch_screen("/?sleeper=nell", size)
+  tab = open_in_window("/?sleeper=nell", size)
   tab.set_storage_full(true)
   for control in ["Haul the wardrobe off", "Stagehands of the Night", "Begin Otto's night"] {
     tab.tap(control)
