@@ -19,10 +19,6 @@ fn expect_told(tab: BrowserTab, size: (Int, Int)) {
   expect lies_within(tab.bounding_box(css(cues)), window_of(size))
 }
 
-fn dismiss_if_possible(tab: BrowserTab) {
-  if tab.is_visible("Dismiss") { tab.click("Dismiss") }
-}
-
 test "the notice leaves the cues clear, shows at each unsaved haul, and goes once they're saved" {
   set_time_limit(120s)
   size = each((390, 664), (844, 390))
@@ -32,7 +28,6 @@ test "the notice leaves the cues clear, shows at each unsaved haul, and goes onc
     tab.tap("Haul the {haul}")
     expect_told(tab, size)
     expect tab.is_visible(moves) and tab.is_visible("Raise the curtain")
-    dismiss_if_possible(tab)
   }
 
   tab.set_storage_full(false)
@@ -43,11 +38,22 @@ test "the notice leaves the cues clear, shows at each unsaved haul, and goes onc
   expect tab.is_visible("0 moves left")
 }
 
+test "the notice can't be dismissed" {
+  tab = open_nell()
+  tab.set_storage_full(true)
+  tab.click("Haul the wardrobe off")
+  expect tab.texts(css(".unsaved")) == [notice]
+  expect tab.count(css(".unsaved *")) == 0 and not tab.is_visible("Dismiss")
+  tab.click(css(".unsaved"))
+  tab.press("escape")
+  wait(10m)
+  expect tab.texts(css(".unsaved")) == [notice]
+}
+
 test "a tab that stays unsaved after another has saved still says so" {
   (nell, otto) = (open_nell(), open_tab("/?sleeper=otto"))
   nell.set_storage_full(true)
   nell.click("Haul the wardrobe off")
-  dismiss_if_possible(nell)
   nell.set_storage_full(false)
   otto.click("Haul the moon on")
   nell.click("Haul the rowboat on")
@@ -57,7 +63,7 @@ test "a tab that stays unsaved after another has saved still says so" {
 }
 
 type Change = haul | send_on | pull_curtain | start_over
-type Meanwhile = nothing | dismissal | other_night_saved | same_night_saved | visit_to_lobby
+type Meanwhile = nothing | other_night_saved | same_night_saved | visit_to_lobby
 
 // These are for Nell's first scene change. A dream has only the curtain to pull.
 fn make_change(tab: BrowserTab, change: Change) {
@@ -90,7 +96,6 @@ test "whatever follows a failed save, the screen shows what's saved or says that
   meanwhile = Meanwhile.all[each(0..Meanwhile.all.size)]
   match meanwhile {
     :nothing => {}
-    :dismissal => dismiss_if_possible(tab)
     :other_night_saved => pull_curtain(open_tab("/?sleeper=otto"))
     :same_night_saved => pull_curtain(witness)
     :visit_to_lobby => {
