@@ -1,5 +1,5 @@
 import test_tabs { BrowserTab, css, open_tab, wait }
-import ./art/theater_art { outline }
+import ../art/theater_art { outline }
 import ./helpers { open_nell, play, pull_curtain, read_save, write_save }
 
 with test_tabs

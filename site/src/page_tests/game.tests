@@ -1,6 +1,6 @@
 import test_tabs { BrowserTab, css, open_tab }
 import ./helpers { damage_notice, lobby_with, open_nell, pull_curtain, read_save, write_save }
-import ./story/sleepers { Sleeper }
+import ../story/sleepers { Sleeper }
 
 with test_tabs
 

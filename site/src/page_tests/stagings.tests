@@ -1,7 +1,7 @@
 // The stagings, as they're played on the page.
 import test_tabs { BrowserTab, css, open_tab }
 import ./helpers { damage_notice, lobby_with, open_nell, play, pull_curtain, read_save, write_save }
-import ./plain_game { all_stagings }
+import ../plain_game { all_stagings }
 
 with test_tabs
 

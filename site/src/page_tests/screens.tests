@@ -2,12 +2,12 @@
 import random
 import test_tabs { BrowserTab, css, open_tab }
 import ./helpers { pull_curtain }
-import ./plain_game { PlainGame }
-import ./rules/props { Prop }
-import ./story/endings { ending }
-import ./story/flops { flop }
-import ./story/sleepers { Sleeper }
-import ./story/stagings { Staging }
+import ../plain_game { PlainGame }
+import ../rules/props { Prop }
+import ../story/endings { ending }
+import ../story/flops { flop }
+import ../story/sleepers { Sleeper }
+import ../story/stagings { Staging }
 
 with test_tabs
 
