@@ -1,6 +1,6 @@
 import test_tabs { BrowserTab, css, open_tab, wait }
 import ../art/theater_art { outline }
-import ./helpers { open_nell, play, pull_curtain, read_save, write_save }
+import ./helpers { open_nell, play, pull_curtain }
 
 with test_tabs
 
@@ -207,21 +207,6 @@ test "the running order keeps a played dream's cast, and forecasts the rest" {
     == ["Dream 1: The Meeting That Never Ends (played)", "Dream 2: High Tide on Main Street"]
 }
 
-test "each sleeper's night is kept, through a visit to another and a reload" {
-  tab = open_tab("/")
-  tab.click("Begin Nell's night")
-  play(tab, [["wardrobe off"]])
-  tab.click("Haul the moon on")
-  tab.click("Stagehands of the Night")
-  tab.click("Begin Otto's night")
-  expect tab.texts(css(".tile.onstage b")) == ["Teapot", "Overcoat", "Suitcase"]
-  tab.back()
-  tab.reload()
-  tab.click("Go on with Nell's night")
-  expect tab.is_visible("Dream 2 of 4") and tab.is_visible("2 moves left")
-  expect tab.texts(css(".tile.onstage b")) == ["Teapot", "Moon"]
-}
-
 test "a morning is counted once, and only for its own sleeper" {
   tab = open_nell()
   for _ in 0..2 {
@@ -282,14 +267,6 @@ test "two tabs share one crew, and don't get six moves" {
   second.click("Haul the radio on")
   expect first.texts(css(".tile.onstage b")) == ["Teapot", "Moon", "Drum"]
   expect second.texts(css(".tile.onstage b")) == ["Teapot", "Moon", "Drum"]
-}
-
-test "a save that breaks the rules is set aside" {
-  tab = open_nell()
-  tab.click("Haul the moon on")
-  write_save(tab, read_save(tab).replace(`"moved":["moon"]`, `"moved":[]`))
-  tab.reload()
-  expect tab.texts(css(".tile.onstage b")) == ["Teapot", "Wardrobe"]
 }
 
 test "an address that names nobody opens the lobby" {

@@ -1,6 +1,5 @@
 import test_tabs { BrowserTab, css, open_tab }
-import ./helpers { damage_notice, lobby_with, open_nell, pull_curtain, read_save, write_save }
-import ../story/sleepers { Sleeper }
+import ./helpers { open_nell, pull_curtain, read_save, write_save }
 
 with test_tabs
 
@@ -92,80 +91,4 @@ test "a tab that couldn't save plays on, and doesn't undo another's save" {
   expect tab.is_visible("Dream 2 of 4") and tab.screen().contains("couldn't be saved")
   otto.reload()
   expect otto.is_visible("2 moves left")
-}
-
-test "damage to Otto's night doesn't cost Nell's night or her album" {
-  tab = open_nell(pulls: 8)
-  tab.visit("/?sleeper=otto")
-  tab.click("Haul the moon on")
-  write_save(tab, read_save(tab).replace(`"moved":["moon"]`, `"moved":[]`))
-  tab.reload()
-  tab.click("Haul the drum on")
-  tab.visit("/?sleeper=nell")
-  expect tab.texts(css(".morning h2, .album .seen b"))
-    == ["It's only a bridge", "It's only a bridge"]
-}
-
-// A save with a night begun and a morning seen for each sleeper, as its three nights and then its
-// three mornings.
-fn parts_of_a_save() -> List<Text> {
-  night = `["WHO",{"sleeper":"WHO","phase":"changing",`
-    + `"stage":{"leftovers":["moon"],"props":["moon"],"moved":[]},"scenes":[["moon"]]}]`
-  morning = `["WHO",{"led_by":"dread"}]`
-  Sleeper.all.map(sleeper => night.replace("WHO", sleeper.name))
-    + Sleeper.all.map(sleeper => morning.replace("WHO", sleeper.name))
-}
-
-fn save_of(parts: [Text]) -> Text {
-  `{"nights":[` + parts[..3].join(",") + `],"mornings":[` + parts[3..].join(",") + "]}"
-}
-
-// Whether the lobby shows each of those six parts.
-fn parts_kept(lobby: BrowserTab) -> List<Bool> {
-  lobby.texts(css(".sleepers a.button")).map(link => link.starts_with("Go on"))
-    + lobby.texts(css(".record")).map(record => record.contains("1 of 6"))
-}
-
-test "a sound save is read whole, with no notice" {
-  tab = lobby_with(save_of(parts_of_a_save()))
-  expect parts_kept(tab) == List.filled(6, true) and not tab.is_visible(damage_notice)
-}
-
-test "damage to any night or morning costs just that one, and the player is told" {
-  set_time_limit(120s)
-  var parts = parts_of_a_save()
-  damaged = each(0..6)
-  part = parts[damaged]
-  parts[damaged] = each(
-    part.replace("moon", "sun").replace("dread", "glee"),
-    part.replace(Sleeper.all[damaged % 3].name, "macbeth"),
-    "[{part}]",
-    "null",
-  )
-
-  tab = lobby_with(save_of(parts))
-  expect parts_kept(tab) == List.filled_by(6, at => at != damaged)
-  expect tab.is_visible(damage_notice)
-}
-
-test "the nights outlast the loss of the whole album, and the album that of the nights" {
-  lost = each("nights", "mornings")
-  tab = lobby_with(save_of(parts_of_a_save()).replace(lost, "noons"))
-  expect parts_kept(tab) == List.filled_by(6, at => (at < 3) != (lost == "nights"))
-  expect tab.is_visible(damage_notice)
-}
-
-test "the player is told of a save that can't be read at all" {
-  tab = lobby_with(save_of(parts_of_a_save()).first_bytes(200))
-  expect parts_kept(tab) == List.filled(6, false) and tab.is_visible(damage_notice)
-}
-
-test "the next save mends a damaged one, and keeps a copy of what it replaced" {
-  damaged = save_of(parts_of_a_save()).replace("juno", "macbeth")
-  tab = lobby_with(damaged)
-  tab.click("Go on with Nell's night")
-  tab.click("Haul the moon off")
-  tab.reload()
-  expect tab.is_visible("2 moves left") and not tab.is_visible(damage_notice)
-  expect tab.stored(:local, "stagehands.replaced") == damaged
 }

@@ -1,5 +1,6 @@
 // What the page's tests share.
 import test_tabs { BoundingBox, BrowserTab, css, open_blank_tab, open_tab, wait }
+import ../plain_game { all_stagings }
 
 // Opens Nell's first staging, and pulls the curtain that many times without hauling anything. Tabs
 // share a save only if they're in the same browser.
@@ -64,4 +65,46 @@ pub fn lies_within(inner: BoundingBox, outer: BoundingBox) -> Bool {
     and inner.y > outer.y - 0.5
     and inner.x + inner.width < outer.x + outer.width + 0.5
     and inner.y + inner.height < outer.y + outer.height + 0.5
+}
+
+pub const nell_3 = "/?sleeper=nell&staging=3"
+
+pub const in_six: List<List<Text>> = [
+  ["moon on", "moon off", "wardrobe off"],
+  ["teapot on", "rowboat on"],
+  ["candle off"],
+  ["teapot off", "trumpet on"],
+]
+
+pub const in_five: List<List<Text>> = [
+  ["moon on", "moon off", "wardrobe off"],
+  ["teapot on", "rowboat on"],
+  ["candle off"],
+  ["trumpet on"],
+]
+
+// The morning's title, and then its moves, par and best.
+pub fn result_shown(tab: BrowserTab) -> Text { tab.texts(css(".morning h2, .score dd")).join(" | ") }
+
+// What the lobby says of each staging, where that's more than its par.
+pub fn progress_shown(lobby: BrowserTab) -> List<Text> {
+  var lines = List<Text>()
+  for at, link in lobby.texts(css(".stagings a")) {
+    staging = all_stagings[at]
+    more = link.replace("Staging {staging.number} Par {staging.par()}", "").replace(" ·", "")
+    if more != "" { lines.push("{staging.sleeper.name} {staging.number}:{more}") }
+  }
+
+  lines
+}
+
+// Nell 3 is under way with a best of 5, and so is Otto 3, with none.
+pub fn two_nights_and_a_best() -> Text {
+  tab = open_tab(nell_3, browser: "other")
+  play(tab, in_five)
+  tab.click("Play this night again")
+  tab.click("Haul the moon on")
+  tab.visit("/?sleeper=otto&staging=3")
+  pull_curtain(tab)
+  read_save(tab)
 }

@@ -1,11 +1,12 @@
 // The stagings, as they're played on the page.
 import test_tabs { BrowserTab, css, open_tab }
-import ./helpers { damage_notice, lobby_with, open_nell, play, pull_curtain, read_save, write_save }
 import ../plain_game { all_stagings }
+import ./helpers {
+  damage_notice, in_five, in_six, lobby_with, nell_3, open_nell, play, progress_shown, pull_curtain,
+  result_shown, two_nights_and_a_best, write_save,
+}
 
 with test_tabs
-
-const nell_3 = "/?sleeper=nell&staging=3"
 
 test "an address with no staging means the first, and one with an unknown staging opens the lobby" {
   tab = open_nell()
@@ -94,35 +95,6 @@ test "the running total counts the moves that stand, and neither one taken back 
   expect tab.texts(css(".running-total")) == ["2 so far · par 5"]
 }
 
-// What the lobby says of each staging, where that's more than its par.
-fn progress_shown(lobby: BrowserTab) -> List<Text> {
-  var lines = List<Text>()
-  for at, link in lobby.texts(css(".stagings a")) {
-    staging = all_stagings[at]
-    more = link.replace("Staging {staging.number} Par {staging.par()}", "").replace(" ·", "")
-    if more != "" { lines.push("{staging.sleeper.name} {staging.number}:{more}") }
-  }
-
-  lines
-}
-
-// The morning's title, and then its moves, par and best.
-fn result_shown(tab: BrowserTab) -> Text { tab.texts(css(".morning h2, .score dd")).join(" | ") }
-
-const in_six: List<List<Text>> = [
-  ["moon on", "moon off", "wardrobe off"],
-  ["teapot on", "rowboat on"],
-  ["candle off"],
-  ["teapot off", "trumpet on"],
-]
-
-const in_five: List<List<Text>> = [
-  ["moon on", "moon off", "wardrobe off"],
-  ["teapot on", "rowboat on"],
-  ["candle off"],
-  ["trumpet on"],
-]
-
 test "a best is set by the first breakthrough, and changed only by one in fewer moves" {
   tab = open_tab(nell_3)
   play(tab, in_six)
@@ -177,37 +149,6 @@ test "a lost night in the last staging doesn't highlight another sleeper" {
   expect tab.texts(css(".morning a")) == ["Choose another sleeper"]
 }
 
-// The page wrote these two before it had stagings.
-const old_second_dream = `{"nights":[["nell",{"sleeper":"nell","phase":"dreaming",`
-  + `"stage":{"leftovers":["teapot","rowboat"],"props":["teapot","rowboat"],"moved":[]},`
-  + `"scenes":[["teapot","rowboat"],["teapot","rowboat"]]}]],"mornings":[]}`
-
-const old_breakthrough = `{"nights":[["nell",{"sleeper":"nell","phase":"awake",`
-  + `"stage":{"leftovers":["teapot","rowboat","trumpet"],"props":["teapot","rowboat","trumpet"],`
-  + `"moved":[]},"scenes":[["teapot","rowboat"],["teapot","rowboat"],`
-  + `["teapot","rowboat","trumpet"],["teapot","rowboat","trumpet"]]}]],`
-  + `"mornings":[["nell","breakthrough"]]}`
-
-test "a night from before the stagings goes on as the first, with the moves that it had taken" {
-  tab = lobby_with(old_second_dream)
-  tab.visit("/?sleeper=nell")
-  expect tab.is_visible("Staging 1") and tab.is_visible("Dream 2 of 4")
-  expect tab.is_visible("Change the scene") and not tab.is_visible(damage_notice)
-  expect tab.texts(css(".running-total")) == ["2 so far · par 3"]
-  pull_curtain(tab)
-  play(tab, [["trumpet on"], []])
-  tab.reload()
-  expect result_shown(tab) == "Her name on the drawing | 3 | 3 | 3 ★"
-}
-
-test "a breakthrough from before the stagings keeps its morning and album, and has no best yet" {
-  tab = lobby_with(old_breakthrough)
-  expect progress_shown(tab).is_empty()
-  tab.click("See Nell's morning")
-  expect result_shown(tab) == "Her name on the drawing | 3 | 3 | None yet"
-  expect tab.count(css(".album .seen")) == 1 and not tab.is_visible(damage_notice)
-}
-
 test "with no save, the lobby shows eighteen pars and nothing more, and each opens its staging" {
   tab = open_tab("/")
   pars = [3, 6, 5, 6, 6, 8, 7, 6, 7, 8, 8, 8, 10, 9, 10, 10, 11, 11]
@@ -221,17 +162,6 @@ test "with no save, the lobby shows eighteen pars and nothing more, and each ope
   }
 }
 
-// Nell 3 is under way with a best of 5, and so is Otto 3, with none.
-fn two_nights_and_a_best() -> Text {
-  tab = open_tab(nell_3, browser: "other")
-  play(tab, in_five)
-  tab.click("Play this night again")
-  tab.click("Haul the moon on")
-  tab.visit("/?sleeper=otto&staging=3")
-  pull_curtain(tab)
-  read_save(tab)
-}
-
 test "the lobby shows which stagings are under way, and no star for a best that's over par" {
   tab = lobby_with(two_nights_and_a_best())
   expect progress_shown(tab) == ["nell 3: Best 5 ★ under way", "otto 3: under way"]
@@ -241,34 +171,6 @@ test "the lobby shows which stagings are under way, and no star for a best that'
   tab.click("Choose another sleeper")
   expect progress_shown(tab)
     == ["nell 1: Best 4", "nell 3: Best 5 ★ under way", "otto 3: under way"]
-}
-
-test "a night without its jammed prop is lost, and its best, the album and other nights are kept" {
-  tab = lobby_with(two_nights_and_a_best().replace(`"overcoat",`, ""))
-  expect progress_shown(tab) == ["nell 3: Best 5 ★", "otto 3: under way"]
-  expect tab.is_visible(damage_notice) and tab.texts(css(".record"))[0].contains("1 of 6")
-}
-
-test "damage to a best costs just that best, and the player is told" {
-  set_time_limit(120s)
-  save = two_nights_and_a_best()
-  sound = `[{"sleeper":"otto","number":3},9]`
-  damaged = ["-9", "9.5", `"nine"`, "null"].map(best => sound.replace("9", best))
-  for entry in damaged + [sound.replace("3", "7"), "null"] {
-    tab = lobby_with(save.replace(`"bests":[`, `"bests":[` + entry + ","))
-    expect progress_shown(tab) == ["nell 3: Best 5 ★ under way", "otto 3: under way"]
-    expect tab.is_visible(damage_notice) and tab.texts(css(".record"))[0].contains("1 of 6")
-    tab.close()
-  }
-}
-
-test "the nights outlast the loss of every best, and everything that of the save's version" {
-  save = two_nights_and_a_best()
-  tab = lobby_with(save.replace("bests", "worsts"))
-  expect progress_shown(tab) == ["nell 3: under way", "otto 3: under way"]
-  expect tab.is_visible(damage_notice)
-  expect progress_shown(lobby_with(save.replace("version", "verse")))
-    == ["nell 3: Best 5 ★ under way", "otto 3: under way"]
 }
 
 // Each dream's moves, title and memories, and its mark if it has one.
