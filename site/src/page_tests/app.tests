@@ -259,16 +259,6 @@ test "no control in one head reaches into another" {
   expect others.map(other => other.screen()) == screens
 }
 
-test "two tabs share one crew, and don't get six moves" {
-  (first, second) = (open_nell(), open_nell())
-  first.click("Haul the wardrobe off")
-  second.click("Haul the moon on")
-  first.click("Haul the drum on")
-  second.click("Haul the radio on")
-  expect first.texts(css(".tile.onstage b")) == ["Teapot", "Moon", "Drum"]
-  expect second.texts(css(".tile.onstage b")) == ["Teapot", "Moon", "Drum"]
-}
-
 test "an address that names nobody opens the lobby" {
   expect open_tab("/?sleeper=macbeth").is_visible("Whose head tonight?")
 }

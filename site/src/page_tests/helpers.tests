@@ -84,7 +84,9 @@ pub const in_five: List<List<Text>> = [
 ]
 
 // The morning's title, and then its moves, par and best.
-pub fn result_shown(tab: BrowserTab) -> Text { tab.texts(css(".morning h2, .score dd")).join(" | ") }
+pub fn result_shown(tab: BrowserTab) -> Text {
+  tab.texts(css(".morning h2, .score dd")).join(" | ")
+}
 
 // What the lobby says of each staging, where that's more than its par.
 pub fn progress_shown(lobby: BrowserTab) -> List<Text> {

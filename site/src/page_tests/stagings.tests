@@ -3,7 +3,7 @@ import test_tabs { BrowserTab, css, open_tab }
 import ../plain_game { all_stagings }
 import ./helpers {
   damage_notice, in_five, in_six, lobby_with, nell_3, open_nell, play, progress_shown, pull_curtain,
-  result_shown, two_nights_and_a_best, write_save,
+  result_shown, two_nights_and_a_best,
 }
 
 with test_tabs
@@ -207,15 +207,6 @@ test "the report marks the dream that left no way to finish, and names no memory
     "The breakthrough was lost here. This dream left no way to finish.",
   ]
   expect tab.texts(css(".memories")) == List<Text>.filled(4, "Nothing stirred")
-}
-
-test "a tab that missed another's saves plays on, and keeps that one's nights and best" {
-  tab = open_tab("/?sleeper=nell&staging=2")
-  write_save(tab, two_nights_and_a_best(), is_heard: false)
-  tab.click("Haul the moon off")
-  tab.visit("/")
-  expect progress_shown(tab)
-    == ["nell 2: under way", "nell 3: Best 5 ★ under way", "otto 3: under way"]
 }
 
 test "clicking about at random around a jammed prop breaks nothing" {

@@ -19,6 +19,35 @@ fn expect_told(tab: BrowserTab, size: (Int, Int)) {
   expect lies_within(tab.bounding_box(css(cues)), window_of(size))
 }
 
+test "with no room to save, the page says so, and a night can still be played" {
+  tab = open_nell(pulls: 1)
+  tab.set_storage_full(true)
+  for _ in 0..7 { pull_curtain(tab) }
+  expect tab.screen().contains("couldn't be saved")
+  expect tab.texts(css(".morning h2")) == ["It's only a bridge"]
+}
+
+test "with no room to save, an understudy still goes on whole" {
+  tab = open_nell()
+  tab.set_storage_full(true)
+  tab.click("Inspect The Boss: Wardrobe 10/10")
+  tab.click("Send on the rowboat")
+  expect tab.texts(css(".tile.onstage b")) == ["Teapot", "Rowboat"]
+  expect tab.screen().contains("couldn't be saved")
+}
+
+test "a tab that couldn't save plays on, and doesn't undo another's save" {
+  (tab, otto) = (open_nell(), open_tab("/?sleeper=otto"))
+  tab.set_storage_full(true)
+  pull_curtain(tab)
+  tab.set_storage_full(false)
+  otto.click("Haul the moon on")
+  pull_curtain(tab)
+  expect tab.is_visible("Dream 2 of 4") and tab.screen().contains("couldn't be saved")
+  otto.reload()
+  expect otto.is_visible("2 moves left")
+}
+
 test "the notice leaves the cues clear, shows at each unsaved haul, and goes once they're saved" {
   set_time_limit(120s)
   size = each((390, 664), (844, 390))

@@ -1,7 +1,20 @@
+// Tabs share one save, and one that has missed a change must not undo it.
 import test_tabs { BrowserTab, css, open_tab }
-import ./helpers { open_nell, pull_curtain, read_save, write_save }
+import ./helpers {
+  open_nell, progress_shown, pull_curtain, read_save, two_nights_and_a_best, write_save,
+}
 
 with test_tabs
+
+test "two tabs share one crew, and don't get six moves" {
+  (first, second) = (open_nell(), open_nell())
+  first.click("Haul the wardrobe off")
+  second.click("Haul the moon on")
+  first.click("Haul the drum on")
+  second.click("Haul the radio on")
+  expect first.texts(css(".tile.onstage b")) == ["Teapot", "Moon", "Drum"]
+  expect second.texts(css(".tile.onstage b")) == ["Teapot", "Moon", "Drum"]
+}
 
 // Gives the tab another's save without telling it, as happens to one that's frozen.
 fn miss_save(tab: BrowserTab, other: BrowserTab) {
@@ -54,15 +67,6 @@ test "in a tab that's behind, Send on just catches up too, and leaves its sheet 
   expect tab.is_visible(caught_up) and tab.texts(css(".candidate"))[0] == "Teapot"
 }
 
-test "with no room to save, an understudy still goes on whole" {
-  tab = open_nell()
-  tab.set_storage_full(true)
-  tab.click("Inspect The Boss: Wardrobe 10/10")
-  tab.click("Send on the rowboat")
-  expect tab.texts(css(".tile.onstage b")) == ["Teapot", "Rowboat"]
-  expect tab.screen().contains("couldn't be saved")
-}
-
 test "a tab that's only behind on another sleeper plays on, and keeps that night too" {
   (tab, otto) = (open_nell(), open_tab("/?sleeper=otto", browser: "other"))
   pull_curtain(otto)
@@ -73,22 +77,11 @@ test "a tab that's only behind on another sleeper plays on, and keeps that night
   expect tab.is_visible("Change the scene")
 }
 
-test "with no room to save, the page says so, and a night can still be played" {
-  tab = open_nell(pulls: 1)
-  tab.set_storage_full(true)
-  for _ in 0..7 { pull_curtain(tab) }
-  expect tab.screen().contains("couldn't be saved")
-  expect tab.texts(css(".morning h2")) == ["It's only a bridge"]
-}
-
-test "a tab that couldn't save plays on, and doesn't undo another's save" {
-  (tab, otto) = (open_nell(), open_tab("/?sleeper=otto"))
-  tab.set_storage_full(true)
-  pull_curtain(tab)
-  tab.set_storage_full(false)
-  otto.click("Haul the moon on")
-  pull_curtain(tab)
-  expect tab.is_visible("Dream 2 of 4") and tab.screen().contains("couldn't be saved")
-  otto.reload()
-  expect otto.is_visible("2 moves left")
+test "a tab that missed another's saves plays on, and keeps that one's nights and best" {
+  tab = open_tab("/?sleeper=nell&staging=2")
+  write_save(tab, two_nights_and_a_best(), is_heard: false)
+  tab.click("Haul the moon off")
+  tab.visit("/")
+  expect progress_shown(tab)
+    == ["nell 2: under way", "nell 3: Best 5 ★ under way", "otto 3: under way"]
 }
