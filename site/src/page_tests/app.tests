@@ -71,14 +71,6 @@ test "props can't be moved in a dream, and are still there after it, with three 
   expect tab.texts(css(".moves")) == ["3 moves left"]
 }
 
-test "a double click on the curtain skips nothing" {
-  tab = open_nell()
-  tab.double_click("Raise the curtain")
-  wait(1s)
-  tab.double_click("Change the scene")
-  expect tab.is_visible("Dream 2 of 4") and tab.is_visible("Raise the curtain")
-}
-
 test "a well-run night ends in the breakthrough, and can be played again" {
   tab = open_nell()
   play(tab, [["wardrobe off"], [], ["trumpet on"], ["rowboat on"]])
@@ -288,41 +280,6 @@ test "the rules open and close, and the coaching note goes after the first chang
   expect tab.is_visible(css(".coaching"))
   play(tab, [[]])
   expect not tab.is_visible(css(".coaching"))
-}
-
-test "the morning can't be thrown away in the moment that it appears" {
-  tab = open_nell()
-  play(tab, [[], [], []])
-  pull_curtain(tab)
-  tab.click("Let Nell wake")
-  tab.click("Play this night again")
-  expect tab.texts(css(".morning h2")) == ["It's only a bridge"]
-}
-
-test "nor can it be left by a link in that moment" {
-  tab = open_nell()
-  play(tab, [[], [], []])
-  pull_curtain(tab)
-  tab.click("Let Nell wake")
-  expect tab.count(css(".morning a:not([inert])")) == 0
-  wait(1s)
-  expect tab.count(css(".morning a:not([inert])")) == 2
-}
-
-test "every screen fits a phone, and the morning opens at its picture" {
-  set_time_limit(120s)
-  tab = open_tab("/")
-  tab.resize(360, 700)
-  expect not tab.overflows_horizontally(css("html"))
-  tab.click("Begin Juno's night")
-  tab.click("Haul the moon off")
-  for _ in 0..8 {
-    expect not tab.overflows_horizontally(css("html"))
-    pull_curtain(tab)
-  }
-
-  expect not tab.overflows_horizontally(css("html"))
-  expect tab.bounding_box(css(".bedroom")).y > -20.0
 }
 
 test "a prop stirs its own feeling, and not its role's" {

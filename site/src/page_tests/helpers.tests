@@ -110,3 +110,9 @@ pub fn two_nights_and_a_best() -> Text {
   pull_curtain(tab)
   read_save(tab)
 }
+
+pub fn expect_focus_in_sight(tab: BrowserTab) {
+  focus = tab.bounding_box(css(":focus"))
+  expect not focus.overlaps(tab.bounding_box(css(".scene")))
+  expect not focus.overlaps(tab.bounding_box(css(".cues"))) or tab.is_focused(css("#curtain"))
+}

@@ -1,0 +1,45 @@
+// The second half of a double click mustn't press whatever the first half brought under it.
+import test_tabs { css, wait }
+import ./helpers { open_in_window, open_nell, play, pull_curtain }
+
+with test_tabs
+
+test "a double click on the curtain skips nothing" {
+  tab = open_nell()
+  tab.double_click("Raise the curtain")
+  wait(1s)
+  tab.double_click("Change the scene")
+  expect tab.is_visible("Dream 2 of 4") and tab.is_visible("Raise the curtain")
+}
+
+test "the morning can't be thrown away in the moment that it appears" {
+  tab = open_nell()
+  play(tab, [[], [], []])
+  pull_curtain(tab)
+  tab.click("Let Nell wake")
+  tab.click("Play this night again")
+  expect tab.texts(css(".morning h2")) == ["It's only a bridge"]
+}
+
+test "nor can it be left by a link in that moment" {
+  tab = open_nell()
+  play(tab, [[], [], []])
+  pull_curtain(tab)
+  tab.click("Let Nell wake")
+  expect tab.count(css(".morning a:not([inert])")) == 0
+  wait(1s)
+  expect tab.count(css(".morning a:not([inert])")) == 2
+}
+
+test "the second half of a double click on Send on doesn't press what was behind the sheet" {
+  set_time_limit(120s)
+  tab = open_in_window("/?sleeper=nell", (390, 700), has_touch_screen: false)
+  tab.press_in("Inspect The Boss: Wardrobe 10/10", "enter")
+  prop = each("Lighthouse", "Suitcase", "Rowboat", "Radio", "Drum")
+  tab.double_click("Send on the {prop.lower_ascii()}")
+  wait(1s)
+  expect tab.texts(css(".tile.onstage b")).sorted() == [prop, "Teapot"]
+  expect tab.is_focused(css(".role:first-child .billing"))
+  tab.click("Haul the teapot off")
+  expect tab.is_visible("0 moves left")
+}
