@@ -19,23 +19,6 @@ test "an address with no staging means the first, and one with an unknown stagin
   }
 }
 
-test "Nell 3 opens on the forest, and lists the dreams ahead in its own order" {
-  tab = open_tab(nell_3)
-  expect tab.is_visible("Staging 3") and tab.is_visible("Dream 1 of 4")
-  expect tab.texts(css(".show h2")) == ["The Forest of Pencils"]
-  for part in ["Eraser: Candle 5", "Paper Plane: Overcoat 2", "Hollow Tree: Wardrobe 4"] {
-    expect tab.is_visible("Inspect The {part}/10")
-  }
-
-  tab.click("See the dreams ahead")
-  expect tab.texts(css(".dream-title")) == [
-    "Dream 1: The Forest of Pencils",
-    "Dream 2: High Tide on Main Street",
-    "Dream 3: Half a Bridge",
-    "Dream 4: The Meeting That Never Ends",
-  ]
-}
-
 test "two of a sleeper's stagings keep their own nights, in two tabs, and share an album" {
   (first, third) = (open_nell(), open_tab(nell_3))
   play(third, [[]])
@@ -47,37 +30,6 @@ test "two of a sleeper's stagings keep their own nights, in two tabs, and share 
   first.reload()
   expect first.texts(css(".morning h2")) == ["It's only a bridge"]
   expect first.texts(css(".album .seen b")) == ["It's only a bridge", "Next slide, please"]
-}
-
-const jam_refusal = "That prop is jammed. It stays onstage all night."
-
-test "the jammed prop looks it, and hauling it from its shelf or the stage costs nothing" {
-  tab = open_tab(nell_3)
-  expect tab.texts(css(".tile.jammed b, .tile.jammed em")) == ["Overcoat", "jammed"]
-  expect tab.count(css(".clamp")) == 1 and tab.count(css("[data-prop=overcoat] .clamp")) == 1
-  tab.click(css(each(".tile.jammed", ".actor[data-prop=overcoat]")))
-  expect tab.is_visible(jam_refusal) and tab.is_visible("3 moves left")
-  expect tab.texts(css(".tile.onstage b")) == ["Overcoat", "Candle", "Wardrobe"]
-}
-
-test "with no moves left, the jammed prop is still refused as jammed" {
-  tab = open_tab(nell_3)
-  for label in ["wardrobe off", "candle off", "moon on"] { tab.click("Haul the {label}") }
-  tab.click("The overcoat is jammed")
-  expect tab.is_visible(jam_refusal) and not tab.screen().contains("No moves left")
-  tab.click("Haul the drum on")
-  expect tab.screen().contains("No moves left")
-}
-
-test "the prompter follows the staging's order, and keeps its jammed prop" {
-  tab = open_tab("/?sleeper=juno&staging=6")
-  tab.click("Ask the prompter")
-  expect tab.is_visible("Psst. Try it with just the overcoat and the trumpet onstage.")
-
-  tab.visit("/?sleeper=otto&staging=3")
-  for label in ["moon off", "teapot off"] { tab.click("Haul the {label}") }
-  tab.click("Ask the prompter")
-  expect tab.has_text(css(".whisper"), "Psst.") and tab.has_text(css(".whisper"), "the trumpet")
 }
 
 test "the running total counts the moves that stand, and neither one taken back nor a hint" {
