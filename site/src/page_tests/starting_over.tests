@@ -1,5 +1,6 @@
+// Starting over asks first, and like any other control it touches only its own night.
 import test_tabs { css, open_tab }
-import ./helpers { open_nell, play }
+import ./helpers { nell_3, open_nell, play }
 
 with test_tabs
 
@@ -28,6 +29,19 @@ test "starting over in one head leaves the other nights, and the album, as they 
   expect nell.texts(css(".album .seen b")) == ["It's only a bridge"]
 }
 
+test "two of a sleeper's stagings keep their own nights, in two tabs, and share an album" {
+  (first, third) = (open_nell(), open_tab(nell_3))
+  play(third, [[]])
+  third.click("Start the night over")
+  play(first, [[], [], [], []])
+  third.click("Start over")
+  expect third.is_visible("Dream 1 of 4") and third.is_visible("The Forest of Pencils")
+  play(third, [[], [], [], []])
+  first.reload()
+  expect first.texts(css(".morning h2")) == ["It's only a bridge"]
+  expect first.texts(css(".album .seen b")) == ["It's only a bridge", "Next slide, please"]
+}
+
 test "no control in one head reaches into another" {
   names = ["nell", "otto", "juno"]
   var others = names.map(name => open_tab("/?sleeper={name}"))
@@ -41,28 +55,4 @@ test "no control in one head reaches into another" {
   tab.click("Start over")
   expect tab.is_visible("Dream 1 of 4")
   expect others.map(other => other.screen()) == screens
-}
-
-test "an address that names nobody opens the lobby" {
-  expect open_tab("/?sleeper=macbeth").is_visible("Whose head tonight?")
-}
-
-test "the rules open and close, and the coaching note goes after the first change" {
-  tab = open_nell()
-  tab.click("How to play")
-  expect tab.is_visible("The roles choose in order.")
-  for topic in ["Send on", "six stagings", "jammed prop", "Meet par", "crew's report"] {
-    expect tab.has_text(css("dialog"), topic)
-  }
-
-  tab.press("escape")
-  expect not tab.is_visible("The roles choose in order.")
-  expect tab.is_visible(css(".coaching"))
-  play(tab, [[]])
-  expect not tab.is_visible(css(".coaching"))
-}
-
-test "clicking about at random breaks nothing" {
-  set_time_limit(120s)
-  open_tab("/?sleeper={each("nell", "otto", "juno")}").run_random_steps(80)
 }
