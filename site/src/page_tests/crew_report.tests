@@ -1,6 +1,6 @@
 // The crew's report, as it's shown below the morning.
 import test_tabs { BrowserTab, css, open_tab }
-import ./helpers { in_six, nell_3, play }
+import ./helpers { nell_3_in_six, nell_3, play }
 
 with test_tabs
 
@@ -14,7 +14,7 @@ fn report_shown(tab: BrowserTab) -> List<Text> {
 
 test "a breakthrough's report lists each dream's moves and memories, and marks none" {
   tab = open_tab(nell_3)
-  play(tab, in_six)
+  play(tab, nell_3_in_six)
   expect report_shown(tab) == [
     "Dream 1 · 1 move | The Forest of Pencils",
     "Dream 2 · 2 moves | High Tide on Main Street | Gran's kitchen | Her first bridge",

@@ -69,14 +69,15 @@ pub fn lies_within(inner: BoundingBox, outer: BoundingBox) -> Bool {
 
 pub const nell_3 = "/?sleeper=nell&staging=3"
 
-pub const in_six: List<List<Text>> = [
+// Two ways to win that staging, in six moves and in its par of five.
+pub const nell_3_in_six: List<List<Text>> = [
   ["moon on", "moon off", "wardrobe off"],
   ["teapot on", "rowboat on"],
   ["candle off"],
   ["teapot off", "trumpet on"],
 ]
 
-pub const in_five: List<List<Text>> = [
+pub const nell_3_in_five: List<List<Text>> = [
   ["moon on", "moon off", "wardrobe off"],
   ["teapot on", "rowboat on"],
   ["candle off"],
@@ -103,7 +104,7 @@ pub fn progress_shown(lobby: BrowserTab) -> List<Text> {
 // Nell 3 is under way with a best of 5, and so is Otto 3, with none.
 pub fn two_nights_and_a_best() -> Text {
   tab = open_tab(nell_3, browser: "other")
-  play(tab, in_five)
+  play(tab, nell_3_in_five)
   tab.click("Play this night again")
   tab.click("Haul the moon on")
   tab.visit("/?sleeper=otto&staging=3")

@@ -1,6 +1,8 @@
 // Counting a night's moves, and the bests and stars that they earn.
 import test_tabs { css, open_tab }
-import ./helpers { in_five, in_six, nell_3, play, progress_shown, pull_curtain, result_shown }
+import ./helpers {
+  nell_3_in_five, nell_3_in_six, nell_3, play, progress_shown, pull_curtain, result_shown,
+}
 
 with test_tabs
 
@@ -21,13 +23,13 @@ test "the running total counts the moves that stand, and neither one taken back 
 
 test "a best is set by the first breakthrough, and changed only by one in fewer moves" {
   tab = open_tab(nell_3)
-  play(tab, in_six)
+  play(tab, nell_3_in_six)
   expect result_shown(tab) == "Her name on the drawing | 6 | 5 | 6"
   tab.click("Play this night again")
-  play(tab, in_five)
+  play(tab, nell_3_in_five)
   expect result_shown(tab) == "Her name on the drawing | 5 | 5 | 5 ★"
   tab.click("Play this night again")
-  play(tab, in_six)
+  play(tab, nell_3_in_six)
   expect result_shown(tab) == "Her name on the drawing | 6 | 5 | 5 ★"
   tab.click("Play this night again")
   play(tab, [[], [], [], []])
