@@ -43,3 +43,15 @@ test "the second half of a double click on Send on doesn't press what was behind
   tab.click("Haul the teapot off")
   expect tab.is_visible("0 moves left")
 }
+
+test "keys still work while clicks are ignored after Send on, even from a sorted match" {
+  tab = open_in_window("/?sleeper=juno", (360, 740))
+  tab.tap("Inspect The Hall Pass: Trumpet 7/10")
+  tab.type(css("dialog select"), "Prop, descending")
+  expect tab.texts(css(".candidate"))[2] == "Teapot"
+  tab.tap("Send on the teapot")
+  expect tab.texts(css(".billing")) == ["Moon 7/10", "Drum 10/10", "Bicycle 4/10", "Teapot 4/10"]
+  expect tab.is_visible("1 move left") and tab.count(css("dialog")) == 0
+  tab.press("enter")
+  expect tab.is_visible("Casting The Hall Pass") and tab.count(css(".shield")) == 1
+}

@@ -24,6 +24,18 @@ test "a fifth prop is refused, and costs nothing" {
   expect tab.texts(css(".moves")) == ["1 move left"]
 }
 
+test "a prop is dimmed while there's no room or no move for it" {
+  tab = open_tab("/?sleeper=juno")
+  undimmed = css(".tile:not(.stuck) b")
+  expect tab.texts(undimmed).sorted() == ["Bicycle", "Drum", "Moon", "Trumpet"]
+  expect tab.count(css(".stuck")) == 8
+  tab.click("Haul the moon off")
+  expect tab.count(css(".stuck")) == 0
+  for label in ["drum off", "radio on"] { tab.click("Haul the {label}") }
+  expect tab.texts(undimmed).sorted() == ["Drum", "Moon", "Radio"]
+  expect tab.count(css(".stuck")) == 9 and tab.is_visible("0 moves left")
+}
+
 const jam_refusal = "That prop is jammed. It stays onstage all night."
 
 test "the jammed prop looks it, and hauling it from its shelf or the stage costs nothing" {

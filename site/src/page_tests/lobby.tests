@@ -31,6 +31,15 @@ test "the lobby shows which stagings are under way, and no star for a best that'
     == ["nell 1: Best 4", "nell 3: Best 5 ★ under way", "otto 3: under way"]
 }
 
+test "the lobby highlights the first sleeper who has had no breakthrough" {
+  tab = open_tab("/")
+  expect tab.texts(css(".primary")) == ["Begin Nell's night"]
+  tab.click("Begin Nell's night")
+  play(tab, [["wardrobe off"], [], ["trumpet on"], ["rowboat on"]])
+  tab.click("Choose another sleeper")
+  expect tab.texts(css(".primary")) == ["Begin Otto's night"]
+}
+
 test "an address with no staging means the first, and one with an unknown staging opens the lobby" {
   tab = open_nell()
   tab.click("Haul the moon on")
@@ -44,4 +53,9 @@ test "an address with no staging means the first, and one with an unknown stagin
 
 test "an address that names nobody opens the lobby" {
   expect open_tab("/?sleeper=macbeth").is_visible("Whose head tonight?")
+}
+
+test "so does one with no sleeper, or that spells its sleeper or its staging another way" {
+  query = each("?staging=3", "?sleeper=Nell", "?sleeper=nell&staging=03")
+  expect open_tab("/{query}").is_visible("Whose head tonight?")
 }

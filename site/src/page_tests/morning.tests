@@ -1,6 +1,6 @@
 // The morning: its story, its album, and the choices that it offers.
-import test_tabs { css, open_tab }
-import ./helpers { open_nell, play }
+import test_tabs { css, open_tab, wait }
+import ./helpers { open_nell, play, pull_curtain, result_shown }
 
 with test_tabs
 
@@ -92,4 +92,42 @@ test "a lost night in the last staging doesn't highlight another sleeper" {
   play(tab, [[], [], [], []])
   expect tab.texts(css(".primary")) == ["Play this night again"]
   expect tab.texts(css(".morning a")) == ["Choose another sleeper"]
+}
+
+// The last dream stirs one memory of longing and one of comfort, and the others stir nothing.
+const tied_night: List<List<Text>> = [
+  ["wardrobe off"],
+  ["teapot off"],
+  [],
+  ["overcoat on", "rowboat on"],
+]
+
+test "of two memories that one dream stirs, the later role's settles a tie" {
+  tab = open_nell()
+  play(tab, tied_night[..3])
+  for label in tied_night[3] { tab.click("Haul the {label}") }
+  pull_curtain(tab)
+  wait(3s)
+  expect tab.texts(css(".memory b")) == ["Her first bridge", "Dad's pocket"]
+  pull_curtain(tab)
+  expect result_shown(tab) == "It's only a bridge | 4 | 3 | None yet"
+  expect tab.texts(css(".echoes b")) == ["Dad's pocket"]
+  expect tab.is_visible(
+    "You stirred 1 of the 3 memories that Nell needed, and no dread. In the end, comfort won out."
+  )
+  expect tab.texts(css(".marked h4, .blame")) == [
+    "High Tide on Main Street",
+    "The breakthrough was lost here. This dream left no way to finish.",
+  ]
+}
+
+test "the album has a place for each morning, and titles only those that have been seen" {
+  tab = open_nell()
+  play(tab, tied_night)
+  expect tab.texts(css(".album .eyebrow")) == [
+    "★ Breakthrough", "Mostly comfort", "Mostly daring", "Mostly longing", "Mostly dread",
+    "Nothing stirred",
+  ]
+  expect tab.texts(css(".album b"))
+    == ["Not seen yet", "It's only a bridge"] + List<Text>.filled(4, "Not seen yet")
 }

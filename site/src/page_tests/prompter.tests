@@ -1,6 +1,6 @@
 // Asking the prompter for a hint. The advice itself is tested beside the rules.
-import test_tabs { css, open_tab }
-import ./helpers { open_nell, play }
+import test_tabs { css, open_tab, wait }
+import ./helpers { open_nell, play, pull_curtain }
 
 with test_tabs
 
@@ -25,4 +25,18 @@ test "the prompter follows the staging's order, and keeps its jammed prop" {
   for label in ["moon off", "teapot off"] { tab.click("Haul the {label}") }
   tab.click("Ask the prompter")
   expect tab.has_text(css(".whisper"), "Psst.") and tab.has_text(css(".whisper"), "the trumpet")
+}
+
+test "the prompter may advise a bare stage, and can be hushed" {
+  tab = open_tab("/?sleeper=otto")
+  play(tab, [["overcoat off", "suitcase off"]])
+  tab.click("Ask the prompter")
+  expect tab.is_visible("Psst. Try a bare stage.")
+  tab.click("Hush the prompter")
+  expect not tab.is_visible("Psst. Try a bare stage.")
+  tab.click("Haul the teapot off")
+  pull_curtain(tab)
+  wait(3s)
+  expect tab.texts(css(".flop"))
+    == List<Text>.filled(4, "The spotlight waits, but nobody comes on.")
 }

@@ -1,6 +1,6 @@
 // Starting over asks first, and like any other control it touches only its own night.
 import test_tabs { css, open_tab }
-import ./helpers { nell_3, open_nell, play }
+import ./helpers { nell_3, open_nell, play, progress_shown, pull_curtain }
 
 with test_tabs
 
@@ -13,6 +13,21 @@ test "starting over in the middle of a night asks first" {
   tab.click("Start the night over")
   tab.click("Start over")
   expect tab.is_visible("Dream 1 of 4")
+}
+
+test "so does starting over during a dream, which brings back the staging's opening" {
+  tab = open_tab("/?sleeper=otto&staging=2")
+  tab.click("Haul the moon off")
+  pull_curtain(tab)
+  tab.click("Start the night over")
+  expect tab.is_visible("Start this night over?") and tab.is_visible("Quiet, please")
+  tab.click("Start over")
+  expect tab.texts(css(".show h2")) == ["The Court of Herrings"]
+  expect tab.texts(css(".tile.onstage b")).sorted() == ["Bicycle", "Moon", "Rowboat", "Wardrobe"]
+  expect tab.texts(css(".tile.jammed b")) == ["Bicycle"]
+  expect tab.texts(css(".count p")) == ["3 moves left", "0 so far · par 6"]
+  tab.click("Stagehands of the Night")
+  expect tab.is_visible("Whose head tonight?") and progress_shown(tab).is_empty()
 }
 
 test "starting over in one head leaves the other nights, and the album, as they were" {
