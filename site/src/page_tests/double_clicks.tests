@@ -12,6 +12,21 @@ test "a double click on the curtain skips nothing" {
   expect tab.is_visible("Dream 2 of 4") and tab.is_visible("Raise the curtain")
 }
 
+test "for 600 ms after the curtain, even a key can't pull it or start over, but a prop can be hauled" {
+  tab = open_nell(pulls: 1)
+  tab.click("Change the scene")
+  wait(550ms)
+  for control in ["Raise the curtain", "Start the night over"] { tab.press_in(control, "enter") }
+  expect tab.is_visible("Raise the curtain") and not tab.is_visible("Start this night over?")
+  tab.click("Haul the moon on")
+  expect tab.is_visible("2 moves left")
+
+  // The presses that were ignored haven't made the pause any longer.
+  wait(100ms)
+  tab.press_in(each("Raise the curtain", "Start the night over"), "enter")
+  expect tab.is_visible("Quiet, please") or tab.is_visible("Start this night over?")
+}
+
 test "the morning can't be thrown away in the moment that it appears" {
   tab = open_nell()
   play(tab, [[], [], []])
@@ -54,4 +69,14 @@ test "keys still work while clicks are ignored after Send on, even from a sorted
   expect tab.is_visible("1 move left") and tab.count(css("dialog")) == 0
   tab.press("enter")
   expect tab.is_visible("Casting The Hall Pass") and tab.count(css(".shield")) == 1
+}
+
+test "clicks are ignored for half a second after Send on" {
+  tab = open_nell()
+  tab.click("Inspect The Boss: Wardrobe 10/10")
+  tab.click("Send on the rowboat")
+  wait(450ms)
+  expect tab.count(css(".shield")) == 1
+  wait(100ms)
+  expect tab.count(css(".shield")) == 0
 }

@@ -1,6 +1,8 @@
-// A dream is the picture that the player has worked for, so nothing may hide it as it opens.
+// When the page scrolls by itself. What it does for unsaved play is in saves_that_fail.tests.
 import test_tabs { BrowserTab, css, wait }
-import ./helpers { lies_within, open_in_window, pull_curtain, window_of }
+import ./helpers {
+  lies_within, open_in_window, open_nell, pull_curtain, read_save, window_of, write_save,
+}
 
 with test_tabs
 
@@ -60,4 +62,48 @@ test "so does a dream that the player comes back to" {
   tab.reload()
   wait(1s)
   expect_dream_in_sight(tab, size)
+}
+
+// On this phone, the dream's title is out of sight from the foot of the page.
+const phone = (390, 664)
+
+fn scroll_to_foot(tab: BrowserTab) { tab.scroll_by(css("nav"), 0.0, 3000.0) }
+
+fn is_title_in_sight(tab: BrowserTab) -> Bool {
+  lies_within(tab.bounding_box(css(".show h2")), window_of(phone))
+}
+
+test "each pull of the curtain goes back to the dream's title, and the last to the morning's picture" {
+  set_time_limit(120s)
+  tab = open_in_window("/?sleeper=nell", phone)
+  for _ in 0..7 {
+    scroll_to_foot(tab)
+    expect not is_title_in_sight(tab)
+    pull_curtain(tab)
+    expect is_title_in_sight(tab)
+  }
+
+  scroll_to_foot(tab)
+  pull_curtain(tab)
+  expect lies_within(tab.bounding_box(css(".bedroom")), window_of(phone))
+}
+
+test "so does a pull that only catches up with another tab" {
+  set_time_limit(120s)
+  tab = open_in_window("/?sleeper=nell", phone)
+  if each(true, false) { pull_curtain(tab) }
+  write_save(tab, read_save(open_nell(pulls: each(2, 3), browser: "other")), is_heard: false)
+  scroll_to_foot(tab)
+  pull_curtain(tab)
+  expect tab.is_visible("Dream 2 of 4") and is_title_in_sight(tab)
+}
+
+test "a dream that another tab opens is scrolled to, but not the scene change after it" {
+  set_time_limit(120s)
+  tab = open_in_window("/?sleeper=nell", phone)
+  for (pulls, cue) in [(1, "Change the scene"), (2, "Raise the curtain")] {
+    scroll_to_foot(tab)
+    write_save(tab, read_save(open_nell(pulls: pulls, browser: "other {pulls}")))
+    expect tab.is_visible(cue) and is_title_in_sight(tab) == (pulls == 1)
+  }
 }
