@@ -56,15 +56,7 @@ pub fn send_on(staging: Staging, position: Int, understudy: Prop) -> Bool {
     return false
   }
 
-  settle()
   true
-}
-
-// This runs for as long as a double click may take, after an understudy has gone on.
-pub action settle() {
-  restart if running
-
-  await sleep(500ms)
 }
 
 pub fn explain_hitch(hitch: Hitch) -> Text {
@@ -84,9 +76,6 @@ pub action pull_curtain(staging: Staging) {
   shown = @book.night_of(staging)
   @saved.change(it => it.pull_curtain(shown)) catch OutOfDate(_) { catch_up() }
   await show_scene()
-
-  // The pause keeps a double click from throwing away a dream or a whole scene change.
-  await sleep(600ms)
 }
 
 // If there's no room for both the dream's title and the stage, the stage wins.
@@ -99,8 +88,6 @@ pub fn show_scene() {
 pub action start_over(staging: Staging) {
   skip if running
 
-  // The second half of a double click on the last curtain may land on the morning's button.
-  if pull_curtain.running { return }
   shown = @book.night_of(staging)
   if shown.phase == :awake or await dialog.confirm("Start this night over?", accept: "Start over") {
     @saved.change(it => it.start_over(shown)) catch OutOfDate(_) { catch_up() }

@@ -4,8 +4,14 @@ import ../game
 import ../rules/night { Night }
 import ../rules/script { dreams_a_night }
 import ../rules/stage { moves_a_change }
+import ./double_clicks { ButtonHeldAfterCurtain }
 
 pub view Cues(night: Night) {
+  fn pull_curtain() {
+    game.pull_curtain(night.staging())
+    double_clicks.pause_after_curtain()
+  }
+
   <div class="cues">
     <svg viewBox="0 0 140 62" aria-hidden="true">
       for hand in 0..moves_a_change {
@@ -30,9 +36,9 @@ pub view Cues(night: Night) {
         <span>"{night.moves()} so far ·"</span> " " <span>"par {night.staging().par()}"</span>
       </p>
     </div>
-    <button class="primary" id="curtain" on.click={game.pull_curtain(night.staging())}>
+    <ButtonHeldAfterCurtain class="primary" id="curtain" on.press={pull_curtain()}>
       {next_cue(night)}
-    </button>
+    </ButtonHeldAfterCurtain>
   </div>
 }
 

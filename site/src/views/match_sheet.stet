@@ -10,6 +10,7 @@ import ../rules/night { Night }
 import ../rules/props { Prop }
 import ../rules/roles { convincing_score, perfect_score }
 import ../story/sleepers { Sleeper }
+import ./double_clicks
 import ./sheet { Sheet }
 
 // Unless it's just for reading, the dream has to be the one that's being set or played.
@@ -28,6 +29,7 @@ pub view MatchButton(night: Night, dream_index: Int, position: Int, is_for_readi
 
   fn send_on(understudy: Prop) {
     if not game.send_on(night.staging(), position, understudy) { return }
+    double_clicks.pause_after_understudy()
     @is_open = false
 
     // A dialog gives the focus back, but not every browser focuses a button that's clicked.

@@ -7,6 +7,7 @@ import ../rules/night { Night }
 import ../story/endings { ending }
 import ../story/sleepers { Sleeper }
 import ./crew_report { CrewReport }
+import ./double_clicks { ButtonHeldAfterCurtain, LinkHeldAfterCurtain }
 import ./par_star { ParStar }
 import ./wording { list_props }
 
@@ -34,29 +35,25 @@ pub view MorningScene(night: Night) {
       <p class="decision">{@told.story}</p>
       <p class="report">{report(night, @today.outcome)}</p>
       <Score night={night}/>
-      // The links wait, since the second half of a double click on the curtain may land on one.
       <div class="row">
         if @next is some(next) {
-          <a
+          <LinkHeldAfterCurtain
             class="button"
             class.primary={@is_won}
-            inert={game.pull_curtain.running}
             href="?sleeper={next.sleeper.name}&staging={next.number}"
           >
             "On to staging {next.number}"
-          </a>
+          </LinkHeldAfterCurtain>
         }
-        <a
-          class="button"
-          class.primary={@is_won and @next is none}
-          inert={game.pull_curtain.running}
-          href="?"
-        >
+        <LinkHeldAfterCurtain class="button" class.primary={@is_won and @next is none} href="?">
           "Choose another sleeper"
-        </a>
-        <button class.primary={not @is_won} on.click={game.start_over(night.staging())}>
+        </LinkHeldAfterCurtain>
+        <ButtonHeldAfterCurtain
+          class.primary={not @is_won}
+          on.press={game.start_over(night.staging())}
+        >
           "Play this night again"
-        </button>
+        </ButtonHeldAfterCurtain>
       </div>
     </div>
     <Album sleeper={@sleeper} current={@today.outcome}/>

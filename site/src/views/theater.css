@@ -14,7 +14,6 @@ h2 { font-size: 1.5rem }
 .setting { color: var(--muted-foreground); font: italic 1rem var(--font-heading) }
 
 .stage { position: relative }
-.shield { position: fixed; z-index: 3; inset: 0; touch-action: manipulation }
 
 .coaching {
   position: absolute;

@@ -6,6 +6,7 @@ import ./call_sheet { CallSheet }
 import ./running_order { RunningOrder }
 import ./cast_list { CastList }
 import ./cues { Cues }
+import ./double_clicks { ButtonHeldAfterCurtain, ShieldAfterUnderstudy }
 import ./dream_story { DreamStory }
 import ./prompt_box { PromptBox }
 import ./scene { Scene }
@@ -55,13 +56,10 @@ pub view Theater(night: Night) {
     <div class="aids">
       <RunningOrder night={night}/>
       if night.phase == :changing { <PromptBox night={night}/> }
-      <button class="ghost" on.click={game.start_over(night.staging())}>
+      <ButtonHeldAfterCurtain class="ghost" on.press={game.start_over(night.staging())}>
         "Start the night over"
-      </button>
+      </ButtonHeldAfterCurtain>
     </div>
-    // Send on closes its sheet, so a double click could haul a prop or raise the curtain behind it.
-    if game.settle.running {
-      <div class="shield" on.mousedown={event.prevent_default()}></div>
-    }
+    <ShieldAfterUnderstudy/>
   </div>
 }
