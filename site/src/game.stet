@@ -70,19 +70,9 @@ pub fn explain_hitch(hitch: Hitch) -> Text {
   }
 }
 
-pub action pull_curtain(staging: Staging) {
-  skip if running
-
+pub fn pull_curtain(staging: Staging) {
   shown = @book.night_of(staging)
   @saved.change(it => it.pull_curtain(shown)) catch OutOfDate(_) { catch_up() }
-  await show_scene()
-}
-
-// If there's no room for both the dream's title and the stage, the stage wins.
-pub fn show_scene() {
-  await next_draw()
-  Window.scroll_into_view("top-of-scene")
-  Window.scroll_into_view("scene")
 }
 
 pub action start_over(staging: Staging) {

@@ -5,10 +5,13 @@ import ../rules/night { Night }
 import ../rules/script { dreams_a_night }
 import ../rules/stage { moves_a_change }
 import ./double_clicks { ButtonHeldAfterCurtain }
+import ./scrolling
 
 pub view Cues(night: Night) {
   fn pull_curtain() {
+    was = night.phase
     game.pull_curtain(night.staging())
+    scrolling.after_curtain(night.staging(), was)
     double_clicks.pause_after_curtain()
   }
 

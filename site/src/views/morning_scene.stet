@@ -9,6 +9,7 @@ import ../story/sleepers { Sleeper }
 import ./crew_report { CrewReport }
 import ./double_clicks { ButtonHeldAfterCurtain, LinkHeldAfterCurtain }
 import ./par_star { ParStar }
+import ./scrolling
 import ./wording { list_props }
 
 pub view MorningScene(night: Night) {
@@ -19,7 +20,7 @@ pub view MorningScene(night: Night) {
   live is_won = @today.outcome == :breakthrough
 
   <article class="morning">
-    <div id="top-of-scene"><Bedroom sleeper={@sleeper} today={@today}/></div>
+    <div id={scrolling.bedroom_id}><Bedroom sleeper={@sleeper} today={@today}/></div>
     <div class="telling">
       <p class="eyebrow">"{@sleeper.label}'s morning · Staging {night.staging().number}"</p>
       <h2 tabindex="-1" autofocus>{@told.title}</h2>

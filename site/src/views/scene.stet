@@ -10,6 +10,7 @@ import ../rules/night { Night }
 import ../rules/props { Prop, Scale }
 import ../rules/roles { Role }
 import ../story/sleepers { Sleeper }
+import ./scrolling
 
 const floor_y = 382
 
@@ -31,7 +32,7 @@ pub view Scene(night: Night) {
   live players = night.players(night.dream_index())
 
   <svg
-    id="scene"
+    id={scrolling.stage_id}
     class="scene {night.phase.name}"
     viewBox="0 0 960 420"
     role="img"
@@ -76,14 +77,9 @@ view Mark(role: Role, position: Int) {
 view Actor(night: Night, prop: Prop, position: Size?) {
   live x = if position is some(at) { mark_x(at) } else { wing_x(prop) }
 
-  // The notice of unsaved play lifts the cues, which might then hide the stage.
-  action haul_off() {
-    restart if running
-
+  fn haul_off() {
     game.haul(night.staging(), prop)
-    if not game.is_unsaved { return }
-    await next_draw()
-    Window.scroll_into_view("scene")
+    scrolling.after_tap_on_stage()
   }
 
   <g

@@ -39,10 +39,10 @@ h2 { font-size: 1.5rem }
 }
 
 @media (max-width: 72rem) {
-  .theater { --cues-room: 5rem; display: flex; flex-direction: column }
+  .theater { --title-room: 3.4rem; --cues-room: 5rem; display: flex; flex-direction: column }
 
   /* The stage is never taller than the room between the dream's title and the cues. */
-  .stage { justify-self: center; width: min(100%, (100svh - var(--notice-room) - var(--cues-room) - 3.4rem) * 960 / 420) }
+  .stage { justify-self: center; width: min(100%, (100svh - var(--notice-room) - var(--cues-room) - var(--title-room)) * 960 / 420) }
 
   /* The margins keep the stage, or a button that's tabbed to, clear of the cues. */
   :is(.show, .aids) :global(:is(button, .scene)) { scroll-margin-bottom: var(--cues-room) }

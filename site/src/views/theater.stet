@@ -10,28 +10,17 @@ import ./double_clicks { ButtonHeldAfterCurtain, ShieldAfterUnderstudy }
 import ./dream_story { DreamStory }
 import ./prompt_box { PromptBox }
 import ./scene { Scene }
+import ./scrolling { ScrollOnOpening }
 import ./wings { Wings }
 
 pub view Theater(night: Night) {
   live index = night.dream_index()
   live dream = night.dream(@index)
 
-  // A dream also opens when the player comes back to it.
-  task show_dream {
-    run while night.phase == :dreaming
-
-    await game.show_scene()
-  }
-
-  // In a short window, a night would otherwise open with its stage under the notice.
-  task clear_notice {
-    if game.is_unsaved { await game.show_scene() }
-  }
-
   <div class="theater">
     <CallSheet night={night}/>
     <section class="show">
-      <header id="top-of-scene">
+      <header id={scrolling.title_id}>
         <p class="eyebrow">"Dream {@index + 1} of {dreams_a_night}"</p>
         <h2>{@dream.title}</h2>
         <p class="setting">{@dream.setting}</p>
@@ -61,5 +50,6 @@ pub view Theater(night: Night) {
       </ButtonHeldAfterCurtain>
     </div>
     <ShieldAfterUnderstudy/>
+    <ScrollOnOpening night={night}/>
   </div>
 }
