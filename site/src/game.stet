@@ -8,6 +8,7 @@ import ./rules/night { Hitch }
 import ./rules/props { Prop }
 import ./rules/stage { Refusal }
 import ./story/stagings { Staging }
+import ./views/wording { explain_hitch, explain_refusal }
 
 // Stet's own notice would cover the cues, and stay away once it's dismissed, so the page draws one.
 live saved = storage.slot("stagehands", Logbook(), from_text: logbook.salvage, shows_notice: false)
@@ -32,16 +33,10 @@ pub fn haul(staging: Staging, prop: Prop) {
   shown = @book.night_of(staging)
   @saved.change(it => it.haul(shown, prop)) catch failure {
     match failure {
-      Refusal(refusal) => toasts.show(explain(refusal), kind: :warning)
+      Refusal(refusal) => toasts.show(explain_refusal(refusal), kind: :warning)
       OutOfDate(_) => catch_up()
     }
   }
-}
-
-table explain(refusal: Refusal) -> Str {
-  :jammed  => "That prop is jammed. It stays onstage all night."
-  :no_time => "No moves left. Haul something back, or raise the curtain."
-  :no_room => "The stage holds four props. Haul one off first."
 }
 
 // Returns whether the understudy went on.
@@ -57,17 +52,6 @@ pub fn send_on(staging: Staging, position: Int, understudy: Prop) -> Bool {
   }
 
   true
-}
-
-pub fn explain_hitch(hitch: Hitch) -> Text {
-  match hitch {
-    :not_changing => "Not during a dream"
-    :already_onstage => "Already onstage"
-    :player_jammed(player) => "The {player.name} is jammed"
-    :too_few_moves => "Not enough moves"
-    :taken(role) => "Would be cast as {role}"
-    :beaten(rival) => "Would lose to the {rival.name}"
-  }
 }
 
 pub fn pull_curtain(staging: Staging) {

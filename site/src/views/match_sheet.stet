@@ -12,6 +12,7 @@ import ../rules/roles { convincing_score, perfect_score }
 import ../story/sleepers { Sleeper }
 import ./double_clicks
 import ./sheet { Sheet }
+import ./wording { explain_hitch }
 
 // Unless it's just for reading, the dream has to be the one that's being set or played.
 pub view MatchButton(night: Night, dream_index: Int, position: Int, is_for_reading: Bool = false) {
@@ -24,7 +25,7 @@ pub view MatchButton(night: Night, dream_index: Int, position: Int, is_for_readi
 
   fn why_not(understudy: Prop) -> Text? {
     if is_for_reading { return "Just for reading here" }
-    night.hitch(position, understudy).map(game.explain_hitch)
+    night.hitch(position, understudy).map(explain_hitch)
   }
 
   fn send_on(understudy: Prop) {
