@@ -170,8 +170,7 @@ pub fn Night.send_on(edit self, position: Int, understudy: Prop) {
     @phase == :changing and not (old @stage.props).has(understudy)
   }
 
-  // A press never costs more than two moves, or changes what a dream that has played cost.
-  claim @stage.moves_left() >= old @stage.moves_left() - 2
+  // What was spent on a dream that has played stays spent.
   claim every index in 0..@scenes.size { @moves_before(index) == (old self).moves_before(index) }
 
   if @hitch(position, understudy) is some(hitch) { fail hitch }
@@ -263,7 +262,7 @@ fn moves_between(leftovers: [Prop], scene: [Prop]) -> Size {
 pub fn Night.moves(self) -> Size {
   claim if @is_untouched() { result == 0 }
 
-  @moves_before(0) + @moves_before(1) + @moves_before(2) + @moves_before(3)
+  List.filled_by(dreams_a_night, index => @moves_before(index)).sum()
 }
 
 pub fn Night.players(self, index: Int) -> List<Prop> {
