@@ -117,7 +117,14 @@ pub fn Logbook.mornings_seen(self, sleeper: Sleeper) -> Int {
 }
 
 // Each change is given the night that the player was shown, and is refused if that's not the one
-// in the logbook, since they didn't mean it for any other.
+// in the logbook, since they didn't mean it for any other. This isn't a method, because one that
+// lends out a night would have to be left out of the claims on every method.
+fn night_to_change(edit nights: Map<Staging, Night>, shown: Night) -> edit Night fails OutOfDate {
+  staging = shown.staging()
+  if (nights.get(staging) else Night(staging)) != shown { fail OutOfDate {} }
+  nights.get_or_insert(staging, Night(staging))
+}
+
 pub fn Logbook.haul(edit self, shown: Night, prop: Prop) {
   spec staging = shown.staging()
   spec was = old @night_of(staging)
@@ -135,8 +142,7 @@ pub fn Logbook.haul(edit self, shown: Night, prop: Prop) {
   claim @night_of(staging).phase == was.phase and @night_of(staging).scenes == was.scenes
   claim @night_of(staging).stage.leftovers == was.stage.leftovers
 
-  if @night_of(shown.staging()) != shown { fail OutOfDate {} }
-  @nights.get_or_insert(shown.staging(), Night(shown.staging())).haul(prop)
+  night_to_change(edit @nights, shown).haul(prop)
 }
 
 pub fn Logbook.send_on(edit self, shown: Night, position: Int, understudy: Prop) {
@@ -153,8 +159,7 @@ pub fn Logbook.send_on(edit self, shown: Night, position: Int, understudy: Prop)
   claim @night_of(staging).phase == was.phase and @night_of(staging).scenes == was.scenes
   claim @night_of(staging).stage.leftovers == was.stage.leftovers
 
-  if @night_of(shown.staging()) != shown { fail OutOfDate {} }
-  @nights.get_or_insert(shown.staging(), Night(shown.staging())).send_on(position, understudy)
+  night_to_change(edit @nights, shown).send_on(position, understudy)
 }
 
 // Raises the curtain if it's down and lowers it if it's up. If that brings the morning, it notes
@@ -205,16 +210,27 @@ pub fn Logbook.pull_curtain(edit self, shown: Night) {
     if (old self).has_met_par(other) { @has_met_par(other) }
   }
 
-  if @night_of(shown.staging()) != shown { fail OutOfDate {} }
-  edit tonight = @nights.get_or_insert(shown.staging(), Night(shown.staging()))
+  edit tonight = night_to_change(edit @nights, shown)
   if tonight.phase == :changing { tonight.raise_curtain() } else { tonight.lower_curtain() }
-  if tonight.phase != :awake { return }
-
-  (outcome, moves) = (morning.after(tonight).outcome, tonight.moves())
-  @mornings.add((shown.sleeper, outcome))
-  if outcome == :breakthrough and shown.phase == :dreaming {
-    @bests[shown.staging()] = min(moves, @best_of(shown.staging()) else moves)
+  if tonight.phase == :awake {
+    record_morning(edit @mornings, edit @bests, tonight, was_already_over: shown.phase == :awake)
   }
+}
+
+// This isn't a method either, since only `pull_curtain` may change the album and the bests.
+fn record_morning(
+  edit mornings: Set<(Sleeper, Outcome)>,
+  edit bests: Map<Staging, Size>,
+  night: Night,
+  was_already_over: Bool,
+) {
+  outcome = morning.after(night).outcome
+  mornings.add((night.sleeper, outcome))
+
+  // A night that was already over may have been won before there were bests, and then sets none.
+  if outcome != :breakthrough or was_already_over { return }
+  moves = night.moves()
+  bests[night.staging()] = min(moves, bests.get(night.staging()) else moves)
 }
 
 pub fn Logbook.start_over(edit self, shown: Night) {
@@ -222,6 +238,5 @@ pub fn Logbook.start_over(edit self, shown: Night) {
   claim fails == ((old self).night_of(shown.staging()) != shown)
   claim if fails { identical(self, old self) } else { @night_of(shown.staging()).is_untouched() }
 
-  if @night_of(shown.staging()) != shown { fail OutOfDate {} }
-  @nights[shown.staging()] = Night(shown.staging())
+  night_to_change(edit @nights, shown) = Night(shown.staging())
 }
