@@ -42,7 +42,7 @@ test "a mixed night's morning tells and draws only the memories that led it" {
   expect tab.count(css(".thought")) == 2
   expect tab.count(css(".thought[data-prop=wardrobe], .thought[data-prop=candle]")) == 2
   expect tab.attribute(css(".bedroom"), "aria-label") == "Nell wakes up looking afraid"
-  expect tab.texts(css(".report")) == [
+  expect tab.texts(css(".tally")) == [
     "You stirred 1 of the 3 memories that Nell needed, and the dread of the wardrobe and the candle."
       + " In the end, dread won out.",
   ]

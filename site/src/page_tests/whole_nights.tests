@@ -132,15 +132,15 @@ fn expect_morning(tab: BrowserTab, game: PlainGame) {
   expect tab.texts(css(".echoes span")) == today.cited.map(prop => sleeper.memory(prop).echo)
   for prop in Prop.all {
     expect tab.count(css("[data-art={prop.name}]")) == 2 * Int(today.cited.has(prop))
-    expect tab.has_text(css(".report"), prop.name)
+    expect tab.has_text(css(".tally"), prop.name)
       == (game.stirred.has(prop) and game.is_dread(prop))
   }
 
   needs = sleeper.script().needs
   met = needs.count(prop => game.stirred.has(prop))
-  expect tab.has_text(css(".report"), "You stirred {met} of the {needs.size} memories")
+  expect tab.has_text(css(".tally"), "You stirred {met} of the {needs.size} memories")
   if today.outcome is :led_by(feeling) {
-    expect tab.has_text(css(".report"), "{feeling.name} won out")
+    expect tab.has_text(css(".tally"), "{feeling.name} won out")
   }
 
   // Wherever it's put on the screen, a memory has to be this sleeper's, and to have been stirred.

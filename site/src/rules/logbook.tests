@@ -1,5 +1,5 @@
 import ../plain_game { PlainGame, all_stagings }
-import ./prompter { suggested_scene }
+import ./lookahead { suggested_scene }
 
 // The first release wrote this, with a night in each phase. Claims on the saved types are tested as
 // a save is read, so one that's too strict would lose a player's nights.

@@ -1,7 +1,7 @@
 // The crew's report on a night that's over: what each dream cost and did, and where it went wrong.
 import ./morning
 import ./night { Night, stirred_by, stirs }
-import ./prompter { first_hopeless_dream }
+import ./lookahead { first_hopeless_dream }
 import ./props { Prop }
 import ./script { dreams_a_night }
 

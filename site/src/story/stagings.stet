@@ -14,6 +14,7 @@ pub Staging is Json
 // `order` numbers the dreams from 1, as the sleeper's script lists them.
 data Setup { order: List<Int>, opening: List<Prop> }
 
+// In stagings 2 to 6 the first prop of `opening` is the jammed one, so its order matters.
 table setup(sleeper: Sleeper, number: StagingNumber) -> Setup {
   :nell | 1 => Setup { order: [1, 2, 3, 4], opening: [:teapot, :wardrobe] }
   :nell | 2 => Setup { order: [4, 2, 3, 1], opening: [:candle, :bicycle, :suitcase, :moon] }

@@ -7,7 +7,7 @@ h2 { margin-top: -.6rem; outline: none; color: var(--gold); font-size: clamp(1.8
 .echoes b { display: block; color: var(--feeling); font-size: .8rem }
 .decision { font: 1.25rem/1.4 var(--font-heading) }
 
-.report { color: var(--muted-foreground); font-size: .85rem }
+.tally { color: var(--muted-foreground); font-size: .85rem }
 .morning :global(.bedroom) { width: 100%; border-radius: 1rem; box-shadow: 0 0 5rem #f5c95c22 }
 
 .score { display: flex; gap: 2rem; margin: 0 }

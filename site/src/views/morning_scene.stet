@@ -34,7 +34,7 @@ pub view MorningScene(night: Night) {
         }
       </ul>
       <p class="decision">{@told.story}</p>
-      <p class="report">{report(night, @today.outcome)}</p>
+      <p class="tally">{tally_of_memories(night, @today.outcome)}</p>
       <Score night={night}/>
       <div class="row">
         if @next is some(next) {
@@ -63,7 +63,7 @@ pub view MorningScene(night: Night) {
 }
 
 // Why it was this morning and not another. Like the scene, it names nothing that wasn't stirred.
-fn report(night: Night, outcome: Outcome) -> Text {
+fn tally_of_memories(night: Night, outcome: Outcome) -> Text {
   (sleeper, stirred) = (night.sleeper, night.stirred())
   needs = sleeper.script().needs
   dreads = stirred.filter(prop => sleeper.feeling(prop) == :dread)

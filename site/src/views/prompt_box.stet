@@ -1,7 +1,7 @@
 // A hint, for a player who asks for one.
 import icons { Icon }
 import ../rules/night { Night }
-import ../rules/prompter { suggested_scene }
+import ../rules/lookahead { suggested_scene }
 import ./wording { list_props }
 
 pub view PromptBox(night: Night) {

@@ -1,4 +1,5 @@
-// The prompter has read ahead, and can tell whether a breakthrough is still within reach.
+// Searches the dreams to come for a way to a breakthrough. The prompter asks it what to set next,
+// and the crew's report asks it where a night was lost.
 import ../story/stagings { Staging }
 import ./night { Night, stirred_by }
 import ./props { Prop }
@@ -17,7 +18,8 @@ fn props_in(bits: u16) -> List<Prop> { Prop.all.filter(prop => (bits & bits_of([
 const possible_scenes =
   List.filled_by(1 << Prop.all.size, bits => u16(bits)).filter(bits => bits.count_ones() <= marks)
 
-fn moves_between(from: u16, to: u16) -> Int { (from ^ to).count_ones() }
+// How many props are in just one of two scenes, which is the moves from one to the other.
+fn bits_apart(from: u16, to: u16) -> Int { (from ^ to).count_ones() }
 
 type Search {
   staging: Staging,
@@ -37,7 +39,7 @@ fn Search.new(staging: Staging) -> Search {
 }
 
 fn Search.scenes_within_reach(self, leftovers: u16) -> List<u16> {
-  @scenes.filter(scene => moves_between(leftovers, scene) <= moves_a_change)
+  @scenes.filter(scene => bits_apart(leftovers, scene) <= moves_a_change)
 }
 
 fn Search.stirred(edit self, dream_index: Int, scene: u16) -> u16 {
@@ -65,8 +67,8 @@ fn Search.can_succeed(edit self, dream_index: Int, scene: u16, wanted: u16) -> B
   false
 }
 
-// What to have onstage for the next dream, or none if it's too late for a breakthrough. Of the
-// scenes that would do, it's the nearest to what the player has set.
+// The prompter's advice: what to have onstage for the next dream, or none if it's too late for a
+// breakthrough. Of the scenes that would do, it's the nearest to what the player has set.
 pub fn suggested_scene(night: Night) -> List<Prop>? {
   require night.phase == :changing
 
@@ -77,14 +79,15 @@ pub fn suggested_scene(night: Night) -> List<Prop>? {
   wanted = bits_of(night.sleeper.script().needs) & ~stirred
   current = bits_of(night.stage.props)
   choices = search.scenes_within_reach(bits_of(night.stage.leftovers))
-  for scene in choices.sorted_by(choice => moves_between(current, choice)) {
+  for scene in choices.sorted_by(choice => bits_apart(current, choice)) {
     if search.can_succeed(night.dream_index(), scene, wanted) { return props_in(scene) }
   }
 
   none
 }
 
-// For a night that had no breakthrough, the first dream after which no play could have brought one.
+// The dream that the crew's report marks in a night with no breakthrough: the first after which no
+// play could have brought one.
 pub fn first_hopeless_dream(night: Night) -> Int {
   require night.phase == :awake
   claim 0 <= result < dreams_a_night
