@@ -4,13 +4,14 @@ import ../rules/props { Prop }
 import ../rules/roles { Role }
 import ../story/sleepers { Sleeper }
 import ./match_sheet { MatchButton }
+import ./role_cards { RoleCard, RoleCards }
 
 pub view CastList(night: Night, index: Int, is_for_reading: Bool = false) {
   live players = night.players(index)
 
-  <ol class="bare cast" aria-label="Roles, in the order that they choose">
+  <RoleCards class="cast" aria-label="Roles, in the order that they choose">
     for at, role in night.dream(index).roles key role.title {
-      <li class="role" data-feeling={role.part.feeling.name}>
+      <RoleCard class="role" for_role={role}>
         <h3>"{at + 1}. {role.title}"</h3>
         <p class="part">{role.part.label}</p>
         <Wants role={role} player={@players.get(at)} sleeper={night.sleeper}/>
@@ -21,9 +22,9 @@ pub view CastList(night: Night, index: Int, is_for_reading: Bool = false) {
           is_for_reading={is_for_reading}
         />
         <Forecast role={role} player={@players.get(at)} sleeper={night.sleeper}/>
-      </li>
+      </RoleCard>
     }
-  </ol>
+  </RoleCards>
 }
 
 // The three things that a role asks for, with a tick on each that its player has.

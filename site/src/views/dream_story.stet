@@ -5,18 +5,15 @@ import ../rules/roles { Role }
 import ../story/flops { flop }
 import ../story/sleepers { Sleeper }
 import ./match_sheet { MatchButton }
+import ./role_cards { RoleCard, RoleCards }
 
 pub view DreamStory(night: Night) {
   live index = night.dream_index()
   live players = night.players(@index)
 
-  <ol class="bare beats" aria-label="The dream">
+  <RoleCards class="beats" aria-label="The dream">
     for at, role in night.dream(@index).roles key at {
-      <li
-        class="beat"
-        data-feeling={role.part.feeling.name}
-        style.animation-delay="{600 + 450 * at}ms"
-      >
+      <RoleCard class="beat" for_role={role} style.animation-delay="{600 + 450 * at}ms">
         <h3 class="eyebrow">{role.title}</h3>
         if @players.get(at) is some(prop) {
           <Beat role={role} prop={prop} sleeper={night.sleeper}/>
@@ -24,9 +21,9 @@ pub view DreamStory(night: Night) {
           <p class="flop">"The spotlight waits, but nobody comes on."</p>
         }
         <footer><MatchButton night={night} dream_index={@index} position={at}/></footer>
-      </li>
+      </RoleCard>
     }
-  </ol>
+  </RoleCards>
 }
 
 view Beat(role: Role, prop: Prop, sleeper: Sleeper) {
