@@ -1,4 +1,5 @@
-// The page scrolls by itself at just these times, and only as far as it has to:
+// Links and the focus scroll the page as usual. Beyond that it scrolls at just these times, and
+// only as far as it has to:
 // - A dream opens, or a night does while play is unsaved: to the dream's title and the stage.
 // - The curtain is pulled: to the same, or to the bedroom if it's morning.
 // - A prop is tapped on the stage while play is unsaved: to the stage.
