@@ -26,6 +26,9 @@ fn staging_named(sleeper: Str, number: Str) -> Staging? {
   stagings_of(try Sleeper.from_name(sleeper)).first_where(staging => "{staging.number}" == number)
 }
 
+expect staging_named("nell", "3") == Staging(:nell, 3)
+expect staging_named("nell", "03") is none
+
 view Page() {
   live staging = staging_named(router.query("sleeper") else "", router.query("staging") else "1")
 
